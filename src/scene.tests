@@ -1,4 +1,5 @@
 // Helpers for the tests that run the real server on a simulated network, disk and clock.
+import json
 import server/scenarios { Reply, TestClient, anonymous, as_user }
 
 pub const admin_settings: List<Text> = ["ADMIN_NAME=admin", "ADMIN_PASSWORD=admin has a password"]
@@ -15,4 +16,42 @@ pub fn log_in(name: Str) -> TestClient { enter("/login", name) }
 pub fn set_roles(name: Str, scout: Bool = false, buyer: Bool = false) {
   roles = "\{\"scout\":{scout},\"buyer\":{buyer}}"
   expect log_in("admin").put("/people/{name}/roles", roles).status() == 200
+}
+
+pub fn hire_scout(name: Str) -> TestClient {
+  client = sign_up(name)
+  set_roles(name, scout: true)
+  client
+}
+
+pub fn hire_buyer(name: Str) -> TestClient {
+  client = sign_up(name)
+  set_roles(name, buyer: true)
+  client
+}
+
+// The body of a post. A test names only the facts that it's about.
+pub data Lot {
+  parcel: Text,
+  region: Text = "north",
+  acres: F64 = 20.0,
+  price: Int = 500_000,
+  zoning: Text = "residential",
+  utilities: List<Text> = ["water", "sewer"],
+}
+
+pub Lot is json.Json
+
+// Returns the new post's id.
+pub fn post(scout: TestClient, lot: Lot) -> ignorable Text {
+  reply = scout.post("/posts", json.encode(lot))
+  expect reply.status() == 201
+  reply.text_at("id")
+}
+
+// Returns the parcel numbers in a reply's list of posts, with spaces between them.
+pub fn parcels(reply: Reply, list: Str = "items") -> Text {
+  var numbers = List<Text>()
+  for i in 0..reply.int_at("{list}.size") { numbers.push(reply.text_at("{list}.{i}.parcel")) }
+  numbers.join(" ")
 }

@@ -3,15 +3,39 @@
 import json { Json }
 import server/saved_state { Tx }
 import server/store
+import ./core/land { Facts, ParcelNumber, Region }
 
 pub const admin_role = 1
+
+const max_posts = 50_000  // in one region, or by one scout
 
 // What an admin has let a member do. Someone who has just joined is neither.
 pub data Roles { scout: Bool, buyer: Bool }
 pub Roles is Json
 
+pub type Note = Text where it.size <= 2_000
+
+pub data Post {
+  scout: Text,
+  posted_at: Moment,
+  region: Region,
+  parcel: ParcelNumber,
+  facts: Facts,
+  note: Note,
+}
+
+pub data PostIndexes { region: store.Index<Text>, scout: store.Index<Text> }
+
+pub PostIndexes is store.Indexes<Text, Post> {
+  fn add_keys(edit self, _id: Text, post: Post) {
+    @region.add(post.region)
+    @scout.add(post.scout)
+  }
+}
+
 pub type State {
   pub roles: store.Table<Text, Roles> = store.Table(),  // by member
+  pub posts: store.Table<Text, Post, store.InMemory, PostIndexes> = store.Table(),
 }
 
 pub State is store.Tables
@@ -27,9 +51,31 @@ pub State is saved_state.Stored {
 
   // This runs after every change, whichever route made it. If a rule is broken, nothing is saved.
   fn rules(before: State, after: State, edit tx: Tx) {
-    State { roles } = after  // A new table won't compile until it's listed here.
+    State { roles, posts } = after  // A new table won't compile until it's listed here.
 
     set_by_admin = roles.all_changes(before.roles, (_, _, _) => tx.role >= admin_role)
     tx.guard_rule("only an admin gives or takes a role", set_by_admin)
+
+    by_scout = posts.all_new_values(
+      before.posts,
+      post => post.scout,
+      scout => scout == tx.user_id and before.roles_of(scout).scout,
+    )
+    tx.guard_rule("only a scout posts, and in their own name", by_scout)
+
+    // A mark is a verdict on a post's facts, so it would mean nothing if those could change.
+    tx.guard_rule("a post never changes", posts.all_old_rows(before.posts, _ => false))
+
+    posts_fit = posts.all_new_values(
+      before.posts,
+      post => (post.region, post.scout),
+      ((region, scout)) => posts.count_by(it => it.region, region) <= max_posts
+        and posts.count_by(it => it.scout, scout) <= max_posts,
+    )
+    tx.guard_rule(
+      "posts are within their quota",
+      posts_fit,
+      message: "A region or a scout can have at most 50,000 posts.",
+    )
   }
 }

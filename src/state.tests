@@ -23,3 +23,30 @@ test "only an admin gives or takes a role" {
   expect not is_allowed(staffed(), "ann", state => state.roles.put("ann", both))
   expect not is_allowed(staffed(), "ann", state => state.roles.remove("bo"))
 }
+
+fn post_by(scout: Str, region: Region = "north", price: land.Dollars = 500) -> Post {
+  facts = Facts { acres: 10, price, zoning: :residential, utilities: [] }
+  Post { scout, posted_at: Moment.epoch(), region, parcel: "A", facts, note: "" }
+}
+
+test "only a scout posts, and in their own name" {
+  expect is_allowed(staffed(), "sam", state => state.posts.put("1", post_by("sam")))
+  expect not is_allowed(staffed(), "ann", state => state.posts.put("1", post_by("ann")))
+  expect not is_allowed(staffed(), "ann", state => state.posts.put("1", post_by("sam")))
+}
+
+test "a post never changes" {
+  var before = staffed()
+  before.posts.put("1", post_by("sam"))
+  expect not is_allowed(before, "sam", state => state.posts.put("1", post_by("sam", price: 1)))
+  expect not is_allowed(before, "sam", state => state.posts.remove("1"))
+}
+
+test "a region or a scout has at most 50,000 posts" {
+  var before = staffed()
+  earlier = each(post_by("sue"), post_by("sam", "south"))
+  for i in 1..50_000 { before.posts.put("{i}", earlier) }
+  expect is_allowed(before, "sam", state => state.posts.put("new", post_by("sam")))
+  before.posts.put("last", earlier)
+  expect not is_allowed(before, "sam", state => state.posts.put("new", post_by("sam")))
+}

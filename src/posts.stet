@@ -1,0 +1,71 @@
+// The routes for scouts' posts.
+import error
+import format { Flat }
+import json { Json }
+import server/http { Created, Reply, Request, Response, SignedIn }
+import server/verbs { Verbs }
+import ./access
+import ./core/land { Acres, Dollars, Facts, ParcelNumber, Region, Utility, Zoning }
+import ./paging { Listing, Paging, listing }
+import ./state { database, Note, Post }
+
+pub fn add_routes(edit router: http.Router<Text>) {
+  router.write("POST /posts", create)
+  router.read("GET /posts", list)
+  router.read("GET /posts/:id", show)
+}
+
+pub data PostView {
+  id: Text,
+  region: Text,
+  parcel: Text,
+  facts: Flat<Facts>,
+  note: Text,
+  posted_at: Moment,
+}
+
+pub PostView is Json
+
+pub fn view(id: Str, post: Post) -> PostView {
+  Post { region, parcel, facts, note, posted_at, .. } = post
+  PostView { id, region, parcel, facts: Flat(facts), note, posted_at }
+}
+
+data NewPost is Json {
+  region: Region,
+  parcel: ParcelNumber,
+  acres: Acres,
+  price: Dollars,
+  zoning: Zoning,
+  utilities: List<Utility>,
+  note: Note = "",
+}
+
+fn create(caller: SignedIn<Text>, request: Request, new: NewPost) -> Response {
+  database.write(request, caller, (state, tx) => {
+    access.permit_scout(state, tx.user_id)
+    NewPost { region, parcel, acres, price, zoning, note, .. } = new
+    utilities = Utility.all.filter(utility => new.utilities.has(utility))  // Each is kept once.
+    facts = Facts { acres, price, zoning, utilities }
+    post = Post { scout: tx.user_id, posted_at: tx.now, region, parcel, facts, note }
+    id = tx.new_id()
+    state.posts.insert(id, post)
+    Created(view(id, post)).respond()
+  })
+}
+
+fn list(caller: SignedIn<Text>, request: Request, wanted: Paging) -> Listing<PostView> {
+  database.read(request, state => {
+    access.permit_employee(state, caller.id)
+    listing(
+      state.posts.all().reversed().page(wanted.from, wanted.limit, (id, post) => view(id, post))
+    )
+  })
+}
+
+fn show(caller: SignedIn<Text>, request: Request, id: Str) -> PostView {
+  database.read(request, state => {
+    access.permit_employee(state, caller.id)
+    view(id, error.found(state.posts.get(id)))
+  })
+}
