@@ -1,6 +1,9 @@
 // Who may do what. Handlers don't test the caller themselves.
 import error
-import ./state { State }
+import server/http
+import server/private_rows { Private, Reader }
+import server/saved_state { Tx }
+import ./state { Search, State }
 
 pub fn permit_scout(state: State, member: Str) {
   if not state.roles_of(member).scout {
@@ -14,4 +17,48 @@ pub fn permit_employee(state: State, member: Str) {
   if not roles.scout and not roles.buyer {
     fail error.forbidden("Ask an admin to make you a scout or a buyer.", code: "no_role")
   }
+}
+
+// A caller who has the buyer's role. It opens that buyer's private rows, and nobody else's.
+pub check Buyer { reader: Reader }
+
+pub fn reading_buyer(state: State, caller: http.SignedIn<Text>) -> Buyer {
+  claim if succeeds {
+    result.reader.owner == caller.id and state.roles_of(caller.id).buyer
+  }
+
+  permit_buyer(state, caller.id)
+  Buyer { reader: private_rows.read_as(caller.id) }
+}
+
+pub fn writing_buyer(state: State, tx: Tx) -> Buyer {
+  claim if succeeds {
+    result.reader.owner == tx.user_id and state.roles_of(tx.user_id).buyer
+  }
+
+  permit_buyer(state, tx.user_id)
+  Buyer { reader: private_rows.read_as(tx.user_id) }
+}
+
+fn permit_buyer(state: State, member: Str) {
+  if not state.roles_of(member).buyer {
+    fail error.forbidden("Only a buyer may do this.", code: "not_a_buyer")
+  }
+}
+
+pub fn Buyer.id(self) -> Str { @reader.owner }
+
+// The key of one of the buyer's rows.
+pub fn Buyer.key(self, id: Str) -> (Text, Text) { (@id(), id) }
+
+pub fn Buyer.own<T>(self, take row: T) -> Private<T> { Private(@id(), row) }
+
+// Opens a row that was found under the buyer's id.
+pub fn Buyer.open<T: Copy>(self, stored: Private<T>) -> T {
+  stored.read(@reader) else panic("a private row is stored under its owner's id")
+}
+
+// Someone else's search gets 404, as if it didn't exist.
+pub fn Buyer.search(self, state: State, id: Str) -> Search {
+  @open(error.found(state.searches.get(@key(id))))
 }

@@ -8,14 +8,21 @@ import server/auth
 import server/config
 import server/http
 import server/members
+import server/private_rows
 import server/saved_state
+import ./access
 import ./accounts
 import ./posts
+import ./searches
 import ./state { admin_role, database }
+
+// A buyer's rows are opened only for that buyer, as the claims of these functions say.
+claim never uses private_rows.read_as except [access.reading_buyer, access.writing_buyer]
 
 fn add_routes(edit router: http.Router<Text>) {
   accounts.add_routes(edit router)
   posts.add_routes(edit router)
+  searches.add_routes(edit router)
   router.health("/healthz", () => true)
 }
 

@@ -2,7 +2,8 @@
 import json
 import server/scenarios { anonymous, kill, start }
 import ./scene {
-  admin_settings, hire_buyer, hire_scout, log_in, Lot, parcels, post, set_roles, sign_up,
+  admin_settings, hire_buyer, hire_scout, log_in, Lot, parcels, post, save_search, search_body,
+  set_roles, sign_up,
 }
 
 with scenarios
@@ -66,6 +67,40 @@ test "it takes a scout to post, and a role to read posts" {
       expect outsider.get("/posts").status() == 403
       expect outsider.get("/posts/{id}").status() == 403
       expect outsider.post("/posts", json.encode(Lot { parcel: "B" })).status() == 403
+    }
+  })
+}
+
+test "a search matches posts in its region, and only its buyer can see or delete it" {
+  with_server(() => {
+    (sam, ann, bo) = (hire_scout("sam"), hire_buyer("ann"), hire_buyer("bo"))
+    post(sam, Lot { parcel: "fits" })
+    post(sam, Lot { parcel: "small", acres: 9.99 })
+    post(sam, Lot { parcel: "away", region: "south" })
+    search = save_search(ann)
+    expect parcels(ann.get("{search}/matches")) == "fits"
+    expect ann.get(search).json_at("conditions.2.essential") == "true"
+
+    expect sam.post("/searches", search_body()).status() == 403
+    expect bo.get("/searches").int_at("items.size") == 0
+    expect bo.get(search).status() == 404 and bo.delete(search).status() == 404
+    expect ann.get("/searches").int_at("items.size") == 1
+    expect ann.delete(search).status() == 204
+    expect ann.get(search).status() == 404
+  })
+}
+
+test "a search that makes no sense is refused" {
+  with_server(() => {
+    ann = hire_buyer("ann")
+    for conditions in [
+      `[{"requires":{"min_acres":10}},{"requires":{"max_acres":5}}]`,
+      `[{"requires":{"max_price":10}},{"requires":{"max_price":5}}]`,
+      `[{"requires":{"zoning":[]}}]`,
+      `[{"requires":{"min_acres":1,"max_acres":5}}]`,
+      `[{"requires":{"utility":"water"},"esential":true}]`,
+    ] {
+      expect ann.post("/searches", search_body(conditions)).status() == 400
     }
   })
 }

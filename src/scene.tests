@@ -55,3 +55,18 @@ pub fn parcels(reply: Reply, list: Str = "items") -> Text {
   for i in 0..reply.int_at("{list}.size") { numbers.push(reply.text_at("{list}.{i}.parcel")) }
   numbers.join(" ")
 }
+
+// At least 10 acres, for at most $800,000. Water is essential.
+const usual_conditions = `[{"requires":{"min_acres":10}},{"requires":{"max_price":800000}},`
+  + `{"requires":{"utility":"water"},"essential":true}]`
+
+pub fn search_body(conditions: Str = usual_conditions) -> Text {
+  "\{\"name\":\"Lots\",\"region\":\"north\",\"conditions\":{conditions}}"
+}
+
+// Returns the new search's path.
+pub fn save_search(buyer: TestClient, conditions: Str = usual_conditions) -> ignorable Text {
+  reply = buyer.post("/searches", search_body(conditions))
+  expect reply.status() == 201
+  "/searches/{reply.text_at("id")}"
+}

@@ -1,13 +1,16 @@
 // The stored data, and the rules that it follows. Rows are kept in memory, and each change is
 // synced to a log on disk before its response is sent.
 import json { Json }
+import server/private_rows { Private }
 import server/saved_state { Tx }
 import server/store
+import ./core/conditions { Condition }
 import ./core/land { Facts, ParcelNumber, Region }
 
 pub const admin_role = 1
 
 const max_posts = 50_000  // in one region, or by one scout
+const max_searches = 100  // for one buyer
 
 // What an admin has let a member do. Someone who has just joined is neither.
 pub data Roles { scout: Bool, buyer: Bool }
@@ -33,9 +36,14 @@ pub PostIndexes is store.Indexes<Text, Post> {
   }
 }
 
+pub type SearchName = Text where 1 <= it.size <= 200
+pub data Search { name: SearchName, region: Region, conditions: List<Condition> }
+
 pub type State {
   pub roles: store.Table<Text, Roles> = store.Table(),  // by member
   pub posts: store.Table<Text, Post, store.InMemory, PostIndexes> = store.Table(),
+  // By buyer and search.
+  pub searches: store.Table<(Text, Text), Private<Search>> = store.Table(),
 }
 
 pub State is store.Tables
@@ -51,7 +59,7 @@ pub State is saved_state.Stored {
 
   // This runs after every change, whichever route made it. If a rule is broken, nothing is saved.
   fn rules(before: State, after: State, edit tx: Tx) {
-    State { roles, posts } = after  // A new table won't compile until it's listed here.
+    State { roles, posts, searches } = after  // A new table won't compile until it's listed here.
 
     set_by_admin = roles.all_changes(before.roles, (_, _, _) => tx.role >= admin_role)
     tx.guard_rule("only an admin gives or takes a role", set_by_admin)
@@ -76,6 +84,16 @@ pub State is saved_state.Stored {
       "posts are within their quota",
       posts_fit,
       message: "A region or a scout can have at most 50,000 posts.",
+    )
+
+    own_searches = searches.all_changes(before.searches, ((buyer, _), _, _) => buyer == tx.user_id)
+      and searches.all_new_values(before.searches, row => row.owner, owner => owner == tx.user_id)
+    tx.guard_rule("only its buyer changes a search", own_searches)
+
+    tx.guard_rule(
+      "searches are within their quota",
+      searches.count_under(tx.user_id) <= max_searches,
+      message: "A buyer can have at most 100 searches.",
     )
   }
 }

@@ -50,3 +50,28 @@ test "a region or a scout has at most 50,000 posts" {
   before.posts.put("last", earlier)
   expect not is_allowed(before, "sam", state => state.posts.put("new", post_by("sam")))
 }
+
+fn put_search(edit state: State, buyer: Str, id: Str, conditions: [Condition] = []) {
+  search = Search { name: "Lots", region: "north", conditions }
+  state.searches.put((buyer, id), Private(buyer, search))
+}
+
+test "only its buyer changes a search" {
+  var before = staffed()
+  put_search(edit before, "ann", "s")
+  expect is_allowed(before, "ann", state => state.searches.remove(("ann", "s")))
+  expect not is_allowed(before, "bo", state => state.searches.remove(("ann", "s")))
+  expect not is_allowed(before, "bo", state => put_search(edit state, "ann", "t"))
+
+  anns = before.searches.get(("ann", "s")) else panic("it was just saved")
+  expect not is_allowed(before, "bo", state => state.searches.put(("bo", "s"), anns))
+}
+
+test "a buyer has at most 100 searches" {
+  count = each(100, 101)
+  fits = is_allowed(staffed(), "ann", state => {
+    for i in 0..count { put_search(edit state, "ann", "{i}") }
+  })
+
+  expect fits == (count == 100)
+}
