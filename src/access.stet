@@ -3,7 +3,7 @@ import error
 import server/http
 import server/private_rows { Private, Reader }
 import server/saved_state { Tx }
-import ./state { Search, State }
+import ./state { Post, Search, State }
 
 pub fn permit_scout(state: State, member: Str) {
   if not state.roles_of(member).scout {
@@ -61,4 +61,17 @@ pub fn Buyer.open<T: Copy>(self, stored: Private<T>) -> T {
 // Someone else's search gets 404, as if it didn't exist.
 pub fn Buyer.search(self, state: State, id: Str) -> Search {
   @open(error.found(state.searches.get(@key(id))))
+}
+
+// Returns the key of every search that a post matches. This looks inside all buyers' searches on a
+// scout's behalf, so it gives out only their keys.
+pub fn searches_matching(state: State, post: Post) -> List<(Text, Text)> {
+  var keys = List<(Text, Text)>()
+  for row in state.searches.all_with_key(it => it.region, post.region) {
+    stored = row.value()
+    search = stored.read(private_rows.read_as(stored.owner)) else panic("an owner can read a row")
+    if search.matches(post) { keys.push(row.key()) }
+  }
+
+  keys
 }

@@ -14,15 +14,23 @@ import ./access
 import ./accounts
 import ./posts
 import ./searches
+import ./inbox
 import ./state { admin_role, database }
 
-// A buyer's rows are opened only for that buyer, as the claims of these functions say.
-claim never uses private_rows.read_as except [access.reading_buyer, access.writing_buyer]
+// A buyer's rows are opened only for that buyer, as the first two functions claim. The other two
+// read them to deliver a post and to check a change, and give none of them out.
+claim never uses private_rows.read_as except [
+  access.reading_buyer,
+  access.writing_buyer,
+  access.searches_matching,
+  state.State.rules,
+]
 
 fn add_routes(edit router: http.Router<Text>) {
   accounts.add_routes(edit router)
   posts.add_routes(edit router)
   searches.add_routes(edit router)
+  inbox.add_routes(edit router)
   router.health("/healthz", () => true)
 }
 

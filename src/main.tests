@@ -1,5 +1,6 @@
 // These tests run the real server on a simulated network, disk and clock.
 import json
+import tasks
 import server/scenarios { anonymous, kill, start }
 import ./scene {
   admin_settings, hire_buyer, hire_scout, log_in, Lot, parcels, post, save_search, search_body,
@@ -102,5 +103,50 @@ test "a search that makes no sense is refused" {
     ] {
       expect ann.post("/searches", search_body(conditions)).status() == 400
     }
+  })
+}
+
+test "a post reaches each buyer once, however many of their searches match it" {
+  with_server(() => {
+    (sam, ann, bo) = (hire_scout("sam"), hire_buyer("ann"), hire_buyer("bo"))
+    post(sam, Lot { parcel: "early" })
+    post(sam, Lot { parcel: "dry", utilities: [] })
+    first = save_search(ann)
+    save_search(bo)
+    save_search(ann, "[]")
+    post(sam, Lot { parcel: "late" })
+    post(sam, Lot { parcel: "away", region: "south" })
+    expect parcels(ann.get("/inbox")) == "late dry early"
+    expect parcels(bo.get("/inbox")) == "late early"
+
+    inbox = ann.get("/inbox").body
+    expect ann.delete(first).status() == 204
+    save_search(ann)
+    expect ann.get("/inbox").body == inbox
+  })
+}
+
+test "posts that race with new searches are each delivered once" {
+  with_server(() => {
+    (sam, ann) = (hire_scout("sam"), hire_buyer("ann"))
+    _ = simulate(only: [], () => tasks.map_index(4, i => {
+      if i % 2 == 0 { post(sam, Lot { parcel: "A" }) } else { save_search(ann) }
+    }))
+
+    expect parcels(ann.get("/inbox")) == "A A"
+  })
+}
+
+test "whatever fails, a saved post is delivered, and a retry doesn't deliver it twice" {
+  with_server(() => {
+    (sam, ann) = (hire_scout("sam").with_header("idempotency-key", "k"), hire_buyer("ann"))
+    save_search(ann)
+    lot = json.encode(Lot { parcel: "A" })
+    reply = simulate(() => sam.post("/posts", lot))
+    expect parcels(ann.get("/inbox")) == parcels(ann.get("/posts"))
+    if reply.end is :status(201) { expect parcels(ann.get("/inbox")) == "A" }
+
+    expect sam.post("/posts", lot).status() == 201
+    expect parcels(ann.get("/inbox")) == "A"
   })
 }

@@ -6,6 +6,7 @@ import server/http { Created, Reply, Request, Response, SignedIn }
 import server/verbs { Verbs }
 import ./access
 import ./core/land { Acres, Dollars, Facts, ParcelNumber, Region, Utility, Zoning }
+import ./delivery
 import ./paging { Listing, Paging, listing }
 import ./state { database, Note, Post }
 
@@ -50,6 +51,7 @@ fn create(caller: SignedIn<Text>, request: Request, new: NewPost) -> Response {
     post = Post { scout: tx.user_id, posted_at: tx.now, region, parcel, facts, note }
     id = tx.new_id()
     state.posts.insert(id, post)
+    delivery.deliver_post(edit state, edit tx, id, post)
     Created(view(id, post)).respond()
   })
 }

@@ -4,8 +4,9 @@ import json { Json }
 import server/http { Created, Reply, Request, Response, SignedIn }
 import server/verbs { Verbs }
 import ./access
-import ./core/conditions { Condition, flaw, matches }
+import ./core/conditions { Condition, flaw }
 import ./core/land { Region }
+import ./delivery
 import ./paging { Listing, Paging, listing }
 import ./posts { PostView }
 import ./state { database, Search, SearchName }
@@ -40,6 +41,7 @@ fn create(caller: SignedIn<Text>, request: Request, new: NewSearch) -> Response 
     id = tx.new_id()
     search = Search { name: new.name, region: new.region, conditions: new.conditions }
     state.searches.insert(buyer.key(id), buyer.own(search))
+    delivery.catch_up(edit state, edit tx, id, search)
     Created(view(id, search)).respond()
   })
 }
@@ -66,7 +68,7 @@ fn list_matches(
     search = access.reading_buyer(state, caller).search(state, id)
     rows = state.posts.all_with_key(it => it.region, search.region).reversed()
     listing(rows.page<PostView>(wanted.from, wanted.limit, (post_id, post) => {
-      if matches(search.conditions, post.facts) { posts.view(post_id, post) } else { none }
+      if search.matches(post) { posts.view(post_id, post) } else { none }
     }))
   })
 }

@@ -39,11 +39,44 @@ pub PostIndexes is store.Indexes<Text, Post> {
 pub type SearchName = Text where 1 <= it.size <= 200
 pub data Search { name: SearchName, region: Region, conditions: List<Condition> }
 
+pub fn Search.matches(self, post: Post) -> Bool {
+  post.region == @region and conditions.matches(@conditions, post.facts)
+}
+
+pub data SearchIndexes { region: store.Index<Text> }
+
+pub SearchIndexes is store.Indexes<(Text, Text), Private<Search>> {
+  fn add_keys(edit self, _key: (Text, Text), stored: Private<Search>) {
+    @region.add(stored.read_for_index(@region).region)
+  }
+}
+
+pub type Channel = inbox | near_miss
+
+// How a buyer came to see a post, and for which search. `order` is an id that sorts sightings by
+// when they were made, even if the clock is set back.
+pub data Sighting { channel: Channel, search: Text, at: Moment, order: Text }
+
+pub data SightingIndexes {
+  channel: store.Index<(Text, Text, Text)>,  // by buyer, channel and order
+}
+
+pub SightingIndexes is store.Indexes<(Text, Text), Private<Sighting>> {
+  fn add_keys(edit self, key: (Text, Text), stored: Private<Sighting>) {
+    sighting = stored.read_for_index(@channel)
+    @channel.add((key.0, sighting.channel.name, sighting.order))
+  }
+}
+
 pub type State {
   pub roles: store.Table<Text, Roles> = store.Table(),  // by member
   pub posts: store.Table<Text, Post, store.InMemory, PostIndexes> = store.Table(),
   // By buyer and search.
-  pub searches: store.Table<(Text, Text), Private<Search>> = store.Table(),
+  pub searches: store.Table<(Text, Text), Private<Search>, store.InMemory, SearchIndexes> =
+    store.Table(),
+  // By buyer and post, so nobody can have two of the same post.
+  pub sightings: store.Table<(Text, Text), Private<Sighting>, store.InMemory, SightingIndexes> =
+    store.Table(),
 }
 
 pub State is store.Tables
@@ -59,7 +92,8 @@ pub State is saved_state.Stored {
 
   // This runs after every change, whichever route made it. If a rule is broken, nothing is saved.
   fn rules(before: State, after: State, edit tx: Tx) {
-    State { roles, posts, searches } = after  // A new table won't compile until it's listed here.
+    // A new table won't compile until it's listed here.
+    State { roles, posts, searches, sightings } = after
 
     set_by_admin = roles.all_changes(before.roles, (_, _, _) => tx.role >= admin_role)
     tx.guard_rule("only an admin gives or takes a role", set_by_admin)
@@ -95,5 +129,21 @@ pub State is saved_state.Stored {
       searches.count_under(tx.user_id) <= max_searches,
       message: "A buyer can have at most 100 searches.",
     )
+
+    // Delivering a post again would have to replace or remove its sighting.
+    shown_once = sightings.all_old_rows(before.sightings, _ => false)
+    kept_shown_once = tx.keeps_rule("a buyer is shown a post only once", shown_once)
+    proved require kept_shown_once
+
+    only_matches = sightings.all_changes(before.sightings, ((buyer, post_id), _, stored) => {
+      reader = private_rows.read_as(buyer)
+      sighting = stored?.read(reader) else return false
+      stored_search = searches.get((buyer, sighting.search)) else return false
+      search = stored_search.read(reader) else return false
+      post = posts.get(post_id) else return false
+      search.matches(post) == (sighting.channel is :inbox)
+    })
+
+    tx.guard_rule("a post goes to the inbox only if it matches the buyer's search", only_matches)
   }
 }

@@ -75,3 +75,30 @@ test "a buyer has at most 100 searches" {
 
   expect fits == (count == 100)
 }
+
+fn put_sighting(edit state: State, post: Str, channel: Channel = :inbox, order: Str = "1") {
+  sighting = Sighting { channel, search: "s", at: Moment.epoch(), order }
+  state.sightings.put(("ann", post), Private("ann", sighting))
+}
+
+// Ann's search matches the post "cheap", and not the post "dear".
+fn searching() -> State {
+  var state = staffed()
+  put_search(edit state, "ann", "s", [Condition { requires: :max_price(600), essential: true }])
+  state.posts.put("cheap", post_by("sam"))
+  state.posts.put("dear", post_by("sam", price: 700))
+  state
+}
+
+test "a buyer is shown a post only once" {
+  var before = searching()
+  put_sighting(edit before, "cheap", each(Channel.all))
+  expect not is_allowed(before, "ann", state => put_sighting(edit state, "cheap", order: "2"))
+  expect not is_allowed(before, "ann", state => state.sightings.remove(("ann", "cheap")))
+}
+
+test "a post goes to the inbox only if it matches the buyer's search" {
+  expect is_allowed(searching(), "sam", state => put_sighting(edit state, "cheap"))
+  expect not is_allowed(searching(), "sam", state => put_sighting(edit state, "dear"))
+  expect not is_allowed(searching(), "sam", state => put_sighting(edit state, "missing"))
+}
