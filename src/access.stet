@@ -3,6 +3,7 @@ import error
 import server/http
 import server/private_rows { Private, Reader }
 import server/saved_state { Tx }
+import ./core/history { Mark }
 import ./state { Post, Search, State }
 
 pub fn permit_scout(state: State, member: Str) {
@@ -62,6 +63,8 @@ pub fn Buyer.open<T: Copy>(self, stored: Private<T>) -> T {
 pub fn Buyer.search(self, state: State, id: Str) -> Search {
   @open(error.found(state.searches.get(@key(id))))
 }
+
+pub fn Buyer.mark(self, state: State, post: Str) -> Mark? { @open(try state.marks.get(@key(post))) }
 
 // Returns the key of every search that a post matches. This looks inside all buyers' searches on a
 // scout's behalf, so it gives out only their keys.

@@ -1,31 +1,62 @@
-// The routes for the posts that a buyer has been shown.
+// The routes for the posts that a buyer has been shown, and their marks on them.
+import error
 import format { Flat }
 import json { Json }
-import server/http { Request, SignedIn }
+import server/http { Request, Response, SignedIn }
 import server/verbs { Verbs }
 import ./access { Buyer }
+import ./core/history { Mark }
 import ./paging { Listing, Paging, listing }
 import ./posts { PostView }
 import ./state { Channel, database, Sighting, State }
 
-pub fn add_routes(edit router: http.Router<Text>) { router.read("GET /inbox", list) }
+pub fn add_routes(edit router: http.Router<Text>) {
+  router.read("GET /inbox", list)
+  router.write("PUT /marks/:id", set_mark)
+  router.write("DELETE /marks/:id", clear_mark)
+}
 
-pub data SeenPost { post: Flat<PostView>, search: Text, shown_at: Moment }
+pub data SeenPost { post: Flat<PostView>, search: Text, shown_at: Moment, mark: Mark? }
 pub SeenPost is Json { writes_null = true }
 
-fn view(state: State, id: Str, sighting: Sighting) -> SeenPost {
+fn view(state: State, buyer: Buyer, id: Str, sighting: Sighting) -> SeenPost {
   post = state.posts.get(id) else panic("posts are never removed")
-  SeenPost { post: Flat(posts.view(id, post)), search: sighting.search, shown_at: sighting.at }
+  SeenPost {
+    post: Flat(posts.view(id, post)),
+    search: sighting.search,
+    shown_at: sighting.at,
+    mark: buyer.mark(state, id),
+  }
 }
 
 // Lists what came by one channel, with the latest first.
 pub fn page(state: State, buyer: Buyer, channel: Channel, wanted: Paging) -> Listing<SeenPost> {
   rows = state.sightings.all_by(it => it.channel).under((buyer.id(), channel.name)).reversed()
   listing(rows.page(wanted.from, wanted.limit, ((_, id), stored) => {
-    view(state, id, buyer.open(stored))
+    view(state, buyer, id, buyer.open(stored))
   }))
 }
 
 fn list(caller: SignedIn<Text>, request: Request, wanted: Paging) -> Listing<SeenPost> {
   database.read(request, state => page(state, access.reading_buyer(state, caller), :inbox, wanted))
+}
+
+data Verdict is Json { mark: Mark }
+
+fn set_mark(caller: SignedIn<Text>, request: Request, id: Str, verdict: Verdict) -> Response {
+  database.write(request, caller, (state, tx) => {
+    buyer = access.writing_buyer(state, tx)
+    sighting = buyer.open(error.found(state.sightings.get(buyer.key(id))))
+    state.marks.put(buyer.key(id), buyer.own(verdict.mark))
+    http.json_of(200, view(state, buyer, id, sighting))
+  })
+}
+
+fn clear_mark(caller: SignedIn<Text>, request: Request, id: Str) -> Response {
+  database.write(request, caller, (state, tx) => {
+    buyer = access.writing_buyer(state, tx)
+    _ = error.found(buyer.mark(state, id))
+    state.marks.remove(buyer.key(id))
+    http.empty(204)
+  })
 }

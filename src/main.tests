@@ -3,8 +3,8 @@ import json
 import tasks
 import server/scenarios { anonymous, kill, start }
 import ./scene {
-  admin_settings, hire_buyer, hire_scout, log_in, Lot, parcels, post, save_search, search_body,
-  set_roles, sign_up,
+  admin_settings, hire_buyer, hire_scout, log_in, Lot, mark, parcels, post, save_search,
+  search_body, set_roles, sign_up,
 }
 
 with scenarios
@@ -148,5 +148,24 @@ test "whatever fails, a saved post is delivered, and a retry doesn't deliver it 
 
     expect sam.post("/posts", lot).status() == 201
     expect parcels(ann.get("/inbox")) == "A"
+  })
+}
+
+test "a buyer can mark a post that they were shown, and change their mind" {
+  with_server(() => {
+    (sam, ann, bo) = (hire_scout("sam"), hire_buyer("ann"), hire_buyer("bo"))
+    for buyer in [ann, bo] { save_search(buyer) }
+    shown = post(sam, Lot { parcel: "A" })
+    unseen = post(sam, Lot { parcel: "B", acres: 1.0 })
+    expect ann.put("/marks/{unseen}", `{"mark":"useful"}`).status() == 404
+
+    for verdict in ["useful", "not_useful"] {
+      mark(ann, shown, verdict)
+      expect ann.get("/inbox").text_at("items.0.mark") == verdict
+      expect bo.get("/inbox").json_at("items.0.mark") == "null"
+    }
+
+    expect ann.delete("/marks/{shown}").status() == 204
+    expect ann.get("/inbox").json_at("items.0.mark") == "null"
   })
 }

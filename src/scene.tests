@@ -70,3 +70,7 @@ pub fn save_search(buyer: TestClient, conditions: Str = usual_conditions) -> ign
   expect reply.status() == 201
   "/searches/{reply.text_at("id")}"
 }
+
+pub fn mark(buyer: TestClient, id: Str, verdict: Str) {
+  expect buyer.put("/marks/{id}", json.object().put("mark", verdict).finish()).status() == 200
+}

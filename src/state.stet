@@ -5,6 +5,7 @@ import server/private_rows { Private }
 import server/saved_state { Tx }
 import server/store
 import ./core/conditions { Condition }
+import ./core/history { Mark }
 import ./core/land { Facts, ParcelNumber, Region }
 
 pub const admin_role = 1
@@ -77,6 +78,8 @@ pub type State {
   // By buyer and post, so nobody can have two of the same post.
   pub sightings: store.Table<(Text, Text), Private<Sighting>, store.InMemory, SightingIndexes> =
     store.Table(),
+  // By buyer and post.
+  pub marks: store.Table<(Text, Text), Private<Mark>> = store.Table(),
 }
 
 pub State is store.Tables
@@ -93,7 +96,7 @@ pub State is saved_state.Stored {
   // This runs after every change, whichever route made it. If a rule is broken, nothing is saved.
   fn rules(before: State, after: State, edit tx: Tx) {
     // A new table won't compile until it's listed here.
-    State { roles, posts, searches, sightings } = after
+    State { roles, posts, searches, sightings, marks } = after
 
     set_by_admin = roles.all_changes(before.roles, (_, _, _) => tx.role >= admin_role)
     tx.guard_rule("only an admin gives or takes a role", set_by_admin)
@@ -145,5 +148,11 @@ pub State is saved_state.Stored {
     })
 
     tx.guard_rule("a post goes to the inbox only if it matches the buyer's search", only_matches)
+
+    own_marks = marks.all_changes(
+      before.marks,
+      (key, _, _) => key.0 == tx.user_id and sightings.has(key),
+    ) and marks.all_new_values(before.marks, row => row.owner, owner => owner == tx.user_id)
+    tx.guard_rule("only a buyer who was shown a post marks it", own_marks)
   }
 }

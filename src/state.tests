@@ -102,3 +102,15 @@ test "a post goes to the inbox only if it matches the buyer's search" {
   expect not is_allowed(searching(), "sam", state => put_sighting(edit state, "dear"))
   expect not is_allowed(searching(), "sam", state => put_sighting(edit state, "missing"))
 }
+
+fn put_mark(edit state: State, post: Str, mark: Mark = :useful) {
+  state.marks.put(("ann", post), Private("ann", mark))
+}
+
+test "only a buyer who was shown a post marks it" {
+  var before = searching()
+  put_sighting(edit before, "cheap")
+  expect is_allowed(before, "ann", state => put_mark(edit state, "cheap"))
+  expect not is_allowed(before, "bo", state => put_mark(edit state, "cheap"))
+  expect not is_allowed(before, "ann", state => put_mark(edit state, "dear"))
+}
