@@ -19,7 +19,7 @@ pub fn add_routes(edit router: http.Router<Text>) {
 pub data SeenPost { post: Flat<PostView>, search: Text, shown_at: Moment, mark: Mark? }
 pub SeenPost is Json { writes_null = true }
 
-fn view(state: State, buyer: Buyer, id: Str, sighting: Sighting) -> SeenPost {
+pub fn view(state: State, buyer: Buyer, id: Str, sighting: Sighting) -> SeenPost {
   post = state.posts.get(id) else panic("posts are never removed")
   SeenPost {
     post: Flat(posts.view(id, post)),

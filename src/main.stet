@@ -15,6 +15,7 @@ import ./accounts
 import ./posts
 import ./searches
 import ./inbox
+import ./near_misses
 import ./state { admin_role, database }
 
 // A buyer's rows are opened only for that buyer, as the first two functions claim. The other two
@@ -31,6 +32,7 @@ fn add_routes(edit router: http.Router<Text>) {
   posts.add_routes(edit router)
   searches.add_routes(edit router)
   inbox.add_routes(edit router)
+  near_misses.add_routes(edit router)
   router.health("/healthz", () => true)
 }
 

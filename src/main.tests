@@ -1,7 +1,7 @@
 // These tests run the real server on a simulated network, disk and clock.
 import json
 import tasks
-import server/scenarios { anonymous, kill, start }
+import server/scenarios { anonymous, day, kill, start, wait }
 import ./scene {
   admin_settings, hire_buyer, hire_scout, log_in, Lot, mark, parcels, post, save_search,
   search_body, set_roles, sign_up,
@@ -167,5 +167,29 @@ test "a buyer can mark a post that they were shown, and change their mind" {
 
     expect ann.delete("/marks/{shown}").status() == 204
     expect ann.get("/inbox").json_at("items.0.mark") == "null"
+  })
+}
+
+test "a search gets three new near misses a week, however often its buyer asks" {
+  with_server(() => {  // The scene starts on Monday, March 1.
+    (sam, ann) = (hire_scout("sam"), hire_buyer("ann"))
+    draw = "{save_search(ann)}/near-misses"
+    post(sam, Lot { parcel: "match" })
+    post(sam, Lot { parcel: "dry", utilities: [] })
+    post(sam, Lot { parcel: "away", region: "south", acres: 9.9 })
+    post(sam, Lot { parcel: "A5", acres: 5.0 })
+    expect parcels(ann.post(draw, "")) == "A5"
+
+    for acres in 6..=9 { post(sam, Lot { parcel: "A{acres}", acres: F64(acres) }) }
+    replies = simulate(only: [], () => tasks.map_index(2, _ => ann.post(draw, "")))
+    for reply in replies { expect parcels(reply) == "A5 A9 A8" }
+
+    wait(day * 6)
+    expect parcels(ann.post(draw, "")) == "A5 A9 A8"
+    wait(day)
+    next_week = ann.post(draw, "")
+    expect next_week.text_at("week_of") == "2027-03-08" and parcels(next_week) == "A7 A6"
+    expect parcels(ann.get("/near-misses")) == "A6 A7 A8 A9 A5"
+    expect parcels(ann.get("/inbox")) == "match"
   })
 }

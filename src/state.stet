@@ -1,6 +1,7 @@
 // The stored data, and the rules that it follows. Rows are kept in memory, and each change is
 // synced to a log on disk before its response is sent.
 import json { Json }
+import time
 import server/private_rows { Private }
 import server/saved_state { Tx }
 import server/store
@@ -9,6 +10,7 @@ import ./core/history { Mark }
 import ./core/land { Facts, ParcelNumber, Region }
 
 pub const admin_role = 1
+pub const weekly_near_misses = 3  // for one search
 
 const max_posts = 50_000  // in one region, or by one scout
 const max_searches = 100  // for one buyer
@@ -58,14 +60,18 @@ pub type Channel = inbox | near_miss
 // when they were made, even if the clock is set back.
 pub data Sighting { channel: Channel, search: Text, at: Moment, order: Text }
 
+pub fn week_of(moment: Moment) -> time.Date { time.date(moment).monday() }
+
 pub data SightingIndexes {
   channel: store.Index<(Text, Text, Text)>,  // by buyer, channel and order
+  week: store.Index<(Text, time.Date)>,      // only near misses, by search and week
 }
 
 pub SightingIndexes is store.Indexes<(Text, Text), Private<Sighting>> {
   fn add_keys(edit self, key: (Text, Text), stored: Private<Sighting>) {
     sighting = stored.read_for_index(@channel)
     @channel.add((key.0, sighting.channel.name, sighting.order))
+    if sighting.channel is :near_miss { @week.add((sighting.search, week_of(sighting.at))) }
   }
 }
 
