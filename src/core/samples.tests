@@ -1,5 +1,6 @@
 // Short ways to write the values that the core's tests use.
 import ./conditions { Condition, Requirement }
+import ./history { Mark, PastPost }
 import ./land { Acres, Dollars, Facts, Utility, Zoning }
 
 pub fn lot(
@@ -14,3 +15,10 @@ pub fn lot(
 pub fn wish(take requires: Requirement) -> Condition { Condition { requires } }
 
 pub fn must(take requires: Requirement) -> Condition { Condition { requires, essential: true } }
+
+// A post whose parcel has no other.
+pub fn posted(id: Str, take facts: Facts, mark: Mark? = none) -> PastPost {
+  PastPost { id, parcel: id.bytes, facts, mark }
+}
+
+pub fn ids(posts: [PastPost]) -> Text { posts.map(post => post.id).join(" ") }

@@ -1,0 +1,84 @@
+// What a change would have gained and lost. Every suggestion that's shown or accepted is a Preview,
+// and only `preview` can make one, so the code that looks for changes needn't be trusted.
+import codec
+import json { Json }
+import sha256
+import ./changes { Change, condition_on, keeps_essentials, meets_essentials, subjects }
+import ./conditions { Condition, flaw, matches }
+import ./history { PastPost, useful_parcels }
+import ./land { Facts }
+
+pub type Preview {
+  pub readonly conditions: List<Condition>,  // as they would be after the change
+  pub readonly changes: List<Change>,
+  pub readonly gained: List<PastPost>,
+  pub readonly lost: List<PastPost>,
+}
+
+// Returns none unless going from `before` to `after` is a small and safe change.
+pub fn preview(before: [Condition], after: [Condition], past: [PastPost]) -> Preview? {
+  // The lists have exactly the posts that start or stop matching, in the order of `past`.
+  claim if result is some(shown) {
+    shown.conditions == after
+      and shown.gained
+        == past.filter(post => matches(after, post.facts) and not matches(before, post.facts))
+      and shown.lost
+        == past.filter(post => matches(before, post.facts) and not matches(after, post.facts))
+  }
+
+  // Nothing that an essential condition rules out can match, and the new essentials rule it out
+  // too, so the same holds after any number of changes.
+  claim if result is some(shown) {
+    every facts: Facts {
+      if not meets_essentials(before, facts) {
+        not matches(shown.conditions, facts) and not meets_essentials(shown.conditions, facts)
+      }
+    }
+  }
+
+  // No post of a useful parcel stops matching.
+  claim if result is some(shown) {
+    every marked in past {
+      every post in past {
+        if marked.mark == :useful and post.parcel == marked.parcel and matches(before, post.facts) {
+          matches(shown.conditions, post.facts)
+        }
+      }
+    }
+  }
+
+  differences = changes.between(before, after)
+  if not 1 <= differences.size <= 2 or flaw(after) is not none { return none }
+  if not keeps_essentials(before, after) { return none }
+
+  lost = matched_only_by(before, after, past)
+  useful = useful_parcels(past)
+  if lost.any(post => useful.has(post.parcel)) { return none }
+
+  gained = matched_only_by(after, before, past)
+  Preview { conditions: after, changes: differences, gained, lost }
+}
+
+fn matched_only_by(these: [Condition], others: [Condition], past: [PastPost]) -> List<PastPost> {
+  past.filter(post => matches(these, post.facts) and not matches(others, post.facts))
+}
+
+data Promise is Json {
+  conditions: List<Condition>,
+  changes: List<Change>,
+  gained: List<Text>,
+  lost: List<Text>,
+}
+
+// A hash of all that the buyer is promised. If a new post or another change makes their preview
+// untrue, its id changes, so they can't accept something that they weren't shown.
+pub fn Preview.id(self) -> Text {
+  promise = Promise {
+    conditions: @conditions,
+    changes: @changes,
+    gained: @gained.map(post => post.id),
+    lost: @lost.map(post => post.id),
+  }
+
+  codec.hex(sha256.sha256(json.encode(promise))[..16])
+}
