@@ -1,0 +1,176 @@
+// Tries changes to one or two conditions against the past posts, and picks the best. Posts are
+// counted in bit sets, by their place in the list, since there can be tens of thousands of trials.
+import bitset { BitSet }
+import ./candidates { Evidence }
+import ./changes { condition_on, keeps_essentials, revised, subjects }
+import ./conditions { Condition, flaw, matches, Requirement, Subject }
+import ./health
+import ./history { PastPost, useful_parcels }
+import ./preview { Preview }
+
+const max_suggestions = 5
+
+// Returns the best changes first, each on a different subject or pair of subjects.
+pub fn suggestions(conditions: [Condition], past: [PastPost]) -> List<Preview> {
+  judge = Judge(conditions, past)
+  evidence = Evidence(conditions, past)
+  dials = subjects.map(subject => Dial(subject, conditions, evidence, past))
+  singles = dials.map(dial => judge.best_single(dials, dial))
+
+  var trials = singles.filter_map(single => single)
+  for i in 0..dials.size {
+    for j in i + 1..dials.size {
+      pair = judge.best_pair(dials, dials[i], dials[j]) else continue
+
+      // A second change has to earn its place.
+      if pair.rank.beats(singles[i]) and pair.rank.beats(singles[j]) { trials.push(pair) }
+    }
+  }
+
+  trials.sort_by(trial => trial.rank)
+  trials.first_items(max_suggestions).map(trial => {
+    preview.preview(conditions, trial.after, past) else panic("only safe changes are ranked")
+  })
+}
+
+fn posts_where(past: [PastPost], is_included: fn(PastPost) -> Bool) -> BitSet {
+  var posts = BitSet()
+  for at, post in past {
+    if is_included(post) { posts.add(at) }
+  }
+
+  posts
+}
+
+// A requirement on one subject, or none, with the posts that it lets through.
+type Setting { requires: Requirement?, passing: BitSet }
+
+fn Setting.new(requires: Requirement?, past: [PastPost]) -> Setting {
+  Setting {
+    requires,
+    passing: posts_where(past, post => requires?.is_met_by(post.facts) else true),
+  }
+}
+
+// How a search is set on one subject, and how else it might be.
+type Dial { subject: Subject, current: Setting, others: List<Setting> }
+
+fn Dial.new(
+  subject: Subject,
+  conditions: [Condition],
+  evidence: Evidence,
+  past: [PastPost],
+) -> Dial {
+  current = Setting(condition_on(conditions, subject)?.requires, past)
+  others = evidence.candidates(conditions, subject).map(requires => Setting(requires, past))
+  Dial { subject, current, others }
+}
+
+// The lowest rank is the best, and earlier fields count first. A mistake is a wanted post that
+// doesn't match, or an unwanted one that does.
+data Rank { added_mistakes: Int, others_lost: Int, changes: Int, others_gained: Int }
+Rank is Ordered
+
+type Trial { after: List<Condition>, rank: Rank }
+
+fn Rank.beats(self, best: Trial?) -> Bool {
+  if best is some(trial) { self < trial.rank } else { true }
+}
+
+type Judge {
+  before: List<Condition>,
+  is_noisy: Bool,
+  everything: BitSet,
+  matching: BitSet,
+  protected: BitSet,  // These match, and are of a useful parcel.
+  wanted_outside: BitSet,
+  unwanted_outside: BitSet,
+  unwanted_inside: BitSet,
+}
+
+fn Judge.new(before: [Condition], past: [PastPost]) -> Judge {
+  useful = useful_parcels(past)
+  Judge {
+    before,
+    is_noisy: health.assess(before, past).too_noisy,
+    everything: posts_where(past, _ => true),
+    matching: posts_where(past, post => matches(before, post.facts)),
+    protected: posts_where(past, post => useful.has(post.parcel) and matches(before, post.facts)),
+    wanted_outside: posts_where(past, post => post.is_wanted() and not matches(before, post.facts)),
+    unwanted_outside: posts_where(
+      past,
+      post => post.is_unwanted() and not matches(before, post.facts),
+    ),
+    unwanted_inside: posts_where(past, post => post.is_unwanted() and matches(before, post.facts)),
+  }
+}
+
+// Returns the posts that meet every condition which isn't being changed.
+fn Judge.passing_the_rest(self, dials: [Dial], changing: [Subject]) -> BitSet {
+  var posts = copy @everything
+  for dial in dials {
+    if not changing.has(dial.subject) { posts.retain_all(dial.current.passing) }
+  }
+
+  posts
+}
+
+fn narrowed(posts: BitSet, setting: Setting) -> BitSet {
+  var left = copy posts
+  left.retain_all(setting.passing)
+  left
+}
+
+fn Judge.best_single(self, dials: [Dial], dial: Dial) -> Trial? {
+  var best: Trial? = none
+  @try_each(edit best, dial, @before, @passing_the_rest(dials, [dial.subject]), changes: 1)
+  best
+}
+
+fn Judge.best_pair(self, dials: [Dial], first: Dial, second: Dial) -> Trial? {
+  rest = @passing_the_rest(dials, [first.subject, second.subject])
+  var best: Trial? = none
+  for setting in first.others {
+    halfway = revised(@before, first.subject, setting.requires)
+    @try_each(edit best, second, halfway, narrowed(rest, setting), changes: 2)
+  }
+
+  best
+}
+
+// Tries each of a dial's other settings on `start`, whose other conditions let `posts` through.
+fn Judge.try_each(
+  self,
+  edit best: Trial?,
+  dial: Dial,
+  start: [Condition],
+  posts: BitSet,
+  changes: Int,
+) {
+  for setting in dial.others {
+    rank = @rank(narrowed(posts, setting), changes) else continue
+    if not rank.beats(best) { continue }
+    after = revised(start, dial.subject, setting.requires)
+    if flaw(after) is none and keeps_essentials(@before, after) { best = Trial { after, rank } }
+  }
+}
+
+// Ranks a change after which just these posts match. Returns none if it isn't worth suggesting.
+fn Judge.rank(self, posts: BitSet, changes: Int) -> Rank? {
+  // Matching nothing would cure any noise, and help nobody.
+  if posts.is_empty() or not posts.has_all(@protected) { return none }
+
+  wanted_gained = posts.count_shared(@wanted_outside)
+  unwanted_gained = posts.count_shared(@unwanted_outside)
+  unwanted_lost = @unwanted_inside.count() - posts.count_shared(@unwanted_inside)
+  added_mistakes = unwanted_gained - wanted_gained - unwanted_lost
+  if added_mistakes >= 0 or (wanted_gained == 0 and not @is_noisy) { return none }
+
+  kept = posts.count_shared(@matching)
+  Rank {
+    added_mistakes,
+    others_lost: @matching.count() - kept - unwanted_lost,
+    changes,
+    others_gained: posts.count() - kept - wanted_gained,
+  }
+}
