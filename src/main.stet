@@ -16,6 +16,7 @@ import ./posts
 import ./searches
 import ./inbox
 import ./near_misses
+import ./suggestions
 import ./state { admin_role, database }
 
 // A buyer's rows are opened only for that buyer, as the first two functions claim. The other two
@@ -33,6 +34,7 @@ fn add_routes(edit router: http.Router<Text>) {
   searches.add_routes(edit router)
   inbox.add_routes(edit router)
   near_misses.add_routes(edit router)
+  suggestions.add_routes(edit router)
   router.health("/healthz", () => true)
 }
 

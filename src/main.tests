@@ -1,7 +1,7 @@
 // These tests run the real server on a simulated network, disk and clock.
 import json
 import tasks
-import server/scenarios { anonymous, day, kill, start, wait }
+import server/scenarios { anonymous, day, kill, start, TestClient, wait }
 import ./scene {
   admin_settings, hire_buyer, hire_scout, log_in, Lot, mark, parcels, post, save_search,
   search_body, set_roles, sign_up,
@@ -191,5 +191,50 @@ test "a search gets three new near misses a week, however often its buyer asks" 
     expect next_week.text_at("week_of") == "2027-03-08" and parcels(next_week) == "A7 A6"
     expect parcels(ann.get("/near-misses")) == "A6 A7 A8 A9 A5"
     expect parcels(ann.get("/inbox")) == "match"
+  })
+}
+
+// Saves a search that's too quiet, and returns its path. It misses "wanted", a near miss that the
+// buyer found useful, and "unseen", which they've never been shown.
+fn quiet_search(scout: TestClient, buyer: TestClient) -> Text {
+  search = save_search(buyer)
+  post(scout, Lot { parcel: "match" })
+  wanted = post(scout, Lot { parcel: "wanted", acres: 8.0 })
+  expect buyer.post("{search}/near-misses", "").contains(wanted)
+  mark(buyer, wanted, "useful")
+  post(scout, Lot { parcel: "unseen", acres: 9.0 })
+  search
+}
+
+test "a useful near miss leads to a suggestion, until another search covers it" {
+  with_server(() => {
+    (sam, ann) = (hire_scout("sam"), hire_buyer("ann"))
+    search = quiet_search(sam, ann)
+    post(sam, Lot { parcel: "away", region: "south", acres: 9.0 })
+    advice = ann.get("{search}/suggestions")
+    expect advice.json_at("health.too_quiet") == "true" and advice.int_at("suggestions.size") == 1
+    expect advice.json_at("suggestions.0.changes.0.to.requires") == `{"min_acres":8.00}`
+    expect parcels(advice, "suggestions.0.gained") == "wanted unseen"
+    expect advice.json_at("suggestions.0.gained.0.seen") == "true"
+    expect advice.json_at("suggestions.0.gained.1.seen") == "false"
+    expect parcels(advice, "suggestions.0.lost") == ""
+    expect parcels(ann.get("{search}/matches")) == "match"
+
+    save_search(ann, `[{"requires":{"max_acres":8}}]`)
+    expect ann.get("{search}/suggestions").int_at("suggestions.size") == 0
+  })
+}
+
+test "a useful parcel that's posted again under another spelling isn't dropped" {
+  with_server(() => {
+    (sam, ann) = (hire_scout("sam"), hire_buyer("ann"))
+    search = save_search(ann)
+    mark(ann, post(sam, Lot { parcel: "12-A" }), "useful")
+    mark(ann, post(sam, Lot { parcel: "dud", price: 700_000 }), "not_useful")
+    expect parcels(ann.get("{search}/suggestions"), "suggestions.0.lost") == "dud"
+
+    post(sam, Lot { parcel: "12 a", price: 750_000 })
+    advice = ann.get("{search}/suggestions")
+    expect advice.json_at("health.too_noisy") == "true" and advice.int_at("suggestions.size") == 0
   })
 }

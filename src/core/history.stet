@@ -12,7 +12,7 @@ pub data PastPost {
   facts: Facts,
   mark: Mark? = none,
   age: Duration = 0s,
-  // It's useful, and another of the buyer's searches matches it.
+  // It's useful, and one of the buyer's searches already matches it.
   is_covered: Bool = false,
 }
 

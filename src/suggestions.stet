@@ -1,0 +1,88 @@
+// The routes for a search's suggestions. They aren't stored, but worked out from the posts and
+// marks as they are, so they're never out of date.
+import format { Flat }
+import json { Json }
+import server/http { Request, SignedIn }
+import server/verbs { Verbs }
+import ./access { Buyer }
+import ./core/changes { Change }
+import ./core/conditions { Condition }
+import ./core/health { Health }
+import ./core/history { Mark, PastPost }
+import ./core/land { Facts }
+import ./core/preview { Preview }
+import ./core/suggest
+import ./state { database, Search, State }
+
+pub fn add_routes(edit router: http.Router<Text>) {
+  router.read("GET /searches/:id/suggestions", list)
+}
+
+// Returns every post in a search's region, oldest first, with what the buyer has made of it.
+fn past_posts(state: State, buyer: Buyer, search: Search, now: Moment) -> List<PastPost> {
+  saved = state.searches.all().under(buyer.id()).map(row => buyer.open(row.value()))
+  state.posts.all_with_key(it => it.region, search.region).map(row => {
+    post = row.value()
+    mark = buyer.mark(state, row.key())
+    PastPost {
+      id: row.key(),
+      parcel: land.parcel_key(post.parcel),
+      facts: post.facts,
+      mark,
+      age: now - post.posted_at,
+      is_covered: mark == :useful and saved.any(other => other.matches(post)),
+    }
+  })
+}
+
+// These lists aren't in pages, so they leave out the scout's note.
+data ListedPost { id: Text, parcel: Text, facts: Flat<Facts>, mark: Mark?, seen: Bool }
+ListedPost is Json { writes_null = true }
+
+fn listed(state: State, buyer: Buyer, post: PastPost) -> ListedPost {
+  ListedPost {
+    id: post.id,
+    parcel: state.posts.read(post.id, stored => stored.parcel)
+      else panic("posts are never removed"),
+    facts: Flat(post.facts),
+    mark: post.mark,
+    seen: state.sightings.has(buyer.key(post.id)),
+  }
+}
+
+data Suggestion is Json {
+  id: Text,
+  changes: List<Change>,
+  conditions: List<Condition>,
+  gained: List<ListedPost>,
+  lost: List<ListedPost>,
+}
+
+fn view(state: State, buyer: Buyer, shown: Preview) -> Suggestion {
+  claim result.gained.map(post => post.id) == shown.gained.map(post => post.id)
+  claim result.lost.map(post => post.id) == shown.lost.map(post => post.id)
+
+  Suggestion {
+    id: shown.id(),
+    changes: shown.changes,
+    conditions: shown.conditions,
+    gained: shown.gained.map(post => listed(state, buyer, post)),
+    lost: shown.lost.map(post => listed(state, buyer, post)),
+  }
+}
+
+data Advice is Json { health: Health, suggestions: List<Suggestion> }
+
+fn list(caller: SignedIn<Text>, request: Request, id: Str) -> Advice {
+  now = Clock.now()
+  database.read(request, state => {
+    buyer = access.reading_buyer(state, caller)
+    search = buyer.search(state, id)
+    past = past_posts(state, buyer, search, now)
+    Advice {
+      health: health.assess(search.conditions, past),
+      suggestions: suggest.suggestions(search.conditions, past)
+        .map(shown => view(state, buyer, shown)),
+    }
+  })
+}
