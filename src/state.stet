@@ -5,6 +5,7 @@ import time
 import server/private_rows { Private }
 import server/saved_state { Tx }
 import server/store
+import ./core/changes { keeps_essentials }
 import ./core/conditions { Condition }
 import ./core/history { Mark }
 import ./core/land { Facts, ParcelNumber, Region }
@@ -160,5 +161,18 @@ pub State is saved_state.Stored {
       (key, _, _) => key.0 == tx.user_id and sightings.has(key),
     ) and marks.all_new_values(before.marks, row => row.owner, owner => owner == tx.user_id)
     tx.guard_rule("only a buyer who was shown a post marks it", own_marks)
+
+    safely_changed = searches.all_changes(before.searches, ((buyer, _), old_row, new_row) => {
+      reader = private_rows.read_as(buyer)
+      was = old_row?.read(reader) else return true  // It's a new search.
+      now = new_row?.read(reader) else return true  // Its buyer deleted it.
+      keeps_essentials(was.conditions, now.conditions) and marks.all().under(buyer).all(row => {
+        if row.value().read(reader) is not some(:useful) { return true }
+        post = posts.get(row.key().1) else return false
+        now.matches(post) or not was.matches(post)
+      })
+    })
+
+    tx.guard_rule("a changed search keeps its essentials and its useful posts", safely_changed)
   }
 }

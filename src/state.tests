@@ -114,3 +114,15 @@ test "only a buyer who was shown a post marks it" {
   expect not is_allowed(before, "bo", state => put_mark(edit state, "cheap"))
   expect not is_allowed(before, "ann", state => put_mark(edit state, "dear"))
 }
+
+fn may_cap_price(before: State, price: land.Dollars) -> Bool {
+  capped = [Condition { requires: :max_price(price), essential: true }]
+  is_allowed(before, "ann", state => put_search(edit state, "ann", "s", capped))
+}
+
+test "a changed search keeps its essentials and its useful posts" {
+  var before = searching()
+  expect may_cap_price(before, 499) and not may_cap_price(before, 601)
+  put_mark(edit before, "cheap")
+  expect may_cap_price(before, 500) and not may_cap_price(before, 499)
+}

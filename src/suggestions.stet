@@ -1,8 +1,9 @@
 // The routes for a search's suggestions. They aren't stored, but worked out from the posts and
 // marks as they are, so they're never out of date.
+import error
 import format { Flat }
 import json { Json }
-import server/http { Request, SignedIn }
+import server/http { Request, Response, SignedIn }
 import server/verbs { Verbs }
 import ./access { Buyer }
 import ./core/changes { Change }
@@ -12,10 +13,13 @@ import ./core/history { Mark, PastPost }
 import ./core/land { Facts }
 import ./core/preview { Preview }
 import ./core/suggest
+import ./delivery
+import ./searches { SearchView }
 import ./state { database, Search, State }
 
 pub fn add_routes(edit router: http.Router<Text>) {
   router.read("GET /searches/:id/suggestions", list)
+  router.write("POST /searches/:id/suggestions/:suggestion/accept", accept)
 }
 
 // Returns every post in a search's region, oldest first, with what the buyer has made of it.
@@ -85,4 +89,42 @@ fn list(caller: SignedIn<Text>, request: Request, id: Str) -> Advice {
         .map(shown => view(state, buyer, shown)),
     }
   })
+}
+
+data Acceptance is Json { search: SearchView, delivered: List<Text> }
+
+fn accept(caller: SignedIn<Text>, request: Request, id: Str, suggestion: Str) -> Response {
+  // Finding the suggestion is the slow part, so it's done before other writers have to wait. One
+  // that's gone is refused inside the write, so that a retry with an idempotency key gets its
+  // reply.
+  now = Clock.now()
+  proposed = database.read(request, state => {
+    buyer = access.reading_buyer(state, caller)
+    search = buyer.search(state, id)
+    offered = suggest.suggestions(search.conditions, past_posts(state, buyer, search, now))
+    offered.first_where(shown => shown.id() == suggestion).map(shown => copy shown.conditions)
+  })
+
+  database.write(request, caller, (state, tx) => {
+    buyer = access.writing_buyer(state, tx)
+    var search = buyer.search(state, id)
+
+    // A post, a mark or another change may have come since the read.
+    after = proposed else fail out_of_date()
+    past = past_posts(state, buyer, search, tx.now)
+    shown = preview.preview(search.conditions, after, past) else fail out_of_date()
+    if shown.id() != suggestion { fail out_of_date() }
+
+    search.conditions = shown.conditions
+    state.searches.put(buyer.key(id), buyer.own(search))
+    delivered = delivery.catch_up(edit state, edit tx, id, search)
+    http.json_of(200, Acceptance { search: searches.view(id, search), delivered })
+  })
+}
+
+fn out_of_date() -> error.Error {
+  error.conflict(
+    "That isn't one of this search's suggestions now. Look again.",
+    code: "out_of_date",
+  )
 }
