@@ -1,7 +1,10 @@
 // These tests run the real server on a simulated network, disk and clock.
 import json
 import tasks
+import server/access_test { Customer }
+import server/request_search
 import server/scenarios { anonymous, day, kill, start, TestClient, wait }
+import server/two_worlds
 import ./scene {
   admin_settings, hire_buyer, hire_scout, log_in, Lot, mark, parcels, post, save_search,
   search_body, set_roles, sign_up,
@@ -318,5 +321,54 @@ test "whatever fails, an acceptance is made whole or not at all, and can be retr
 
     expect retrying.post(offer, "").int_at("delivered.size") == 1
     expect parcels(ann.get("/inbox")) == "unseen match"
+  })
+}
+
+// Posts belong to the whole company, so they're made before any customer is.
+fn with_posts(scene: fn()) {
+  with_server(() => {
+    sam = hire_scout("sam")
+    for acres in [20.0, 9.0, 8.0] { post(sam, Lot { parcel: "{acres}", acres }) }
+    scene()
+  })
+}
+
+// Each buyer is a customer, who has accepted one suggestion and has another waiting. The next three
+// tests find each route by themselves.
+fn set_up_customer(name: Str) -> Customer {
+  (person, spare) = (hire_buyer(name), log_in(name))
+  saved = person.post("/searches", search_body().replace("Lots", name))
+  search = "/searches/{saved.text_at("id")}"
+  drawn = person.post("{search}/near-misses", "")
+  mark(person, drawn.text_at("items.0.id"), "useful")
+  expect person.post(best_offer(person, search), "").status() == 200
+  mark(person, drawn.text_at("items.1.id"), "useful")
+
+  Customer {
+    people: [person],
+    staff: [log_in("admin"), log_in("sam")],
+    staff_only: ["/people/*", "POST /posts"],
+    leavers: [(spare, spare.new_request("POST", "/logout", ""))],
+  }
+}
+
+test "each route keeps buyers apart" {
+  set_time_limit(5m)
+  access_test.run(with_posts, set_up_customer, [:shared("/posts/*")])
+}
+
+test "no sequence of requests breaks a rule" (seed: request_search.Seed) {
+  request_search.run(with_posts, seed, set_up_customer)
+}
+
+test "nobody else can tell what Ann searches for, sees, marks or accepts" {
+  two_worlds.run(with_server, worlds => {
+    (sam, ann, bo) = (hire_scout("sam"), hire_buyer("ann"), hire_buyer("bo"))
+    _ = quiet_search(sam, bo)
+    _ = worlds.secretly(owner: ann, outsiders: [bo, sam, anonymous()], () => {
+      search = save_search(ann)
+      mark(ann, ann.post("{search}/near-misses", "").text_at("items.0.id"), "useful")
+      ann.post(best_offer(ann, search), "")
+    })
   })
 }
