@@ -5,6 +5,7 @@ import server/access_test { Customer }
 import server/request_search
 import server/scenarios { anonymous, day, kill, start, TestClient, wait }
 import server/two_worlds
+import ./model
 import ./scene {
   admin_settings, hire_buyer, hire_scout, log_in, Lot, mark, parcels, post, save_search,
   search_body, set_roles, sign_up,
@@ -371,4 +372,10 @@ test "nobody else can tell what Ann searches for, sees, marks or accepts" {
       ann.post(best_offer(ann, search), "")
     })
   })
+}
+
+test "a month of posts, marks and accepted changes agrees with a plain model" {
+  set_time_limit(5m)
+  seed = u64(each(0..20))
+  with_server(() => { expect model.play(seed) > 0 })
 }

@@ -1,3 +1,6 @@
+import random
+import ./history { Mark }
+import ./land { Hundredths }
 import ./samples { ids, lot, must, posted, wish }
 
 fn proposed(search: [Condition], past: [PastPost]) -> List<List<Condition>> {
@@ -71,4 +74,53 @@ test "no history makes the search for changes panic" (
   past: List<PastPost>,
 ) {
   if flaw(search) is none { expect suggestions(search, past).size <= 5 }
+}
+
+// Every change to one condition that could matter when acres and prices are from 1 to 4.
+fn every_revision(search: [Condition]) -> List<List<Condition>> {
+  var needs: List<Requirement> = [:zoning([:residential]), :zoning([:industrial]), :utility(:gas)]
+  for n in 1..=4 {
+    acres = Hundredths.units(100 * n)
+    needs += [:min_acres(acres), :max_acres(acres), :min_price(n), :max_price(n)]
+  }
+
+  needs.map(need => revised(search, need.subject(), need))
+    + search.map(condition => revised(search, condition.requires.subject(), none))
+}
+
+fn mistakes(search: [Condition], past: [PastPost]) -> Int {
+  past.count(post => post.mark == if matches(search, post.facts) { :not_useful } else { :useful })
+}
+
+fn random_post(edit rng: random.Rng, id: Str) -> PastPost {
+  facts = lot(
+    acres: Hundredths.units(100 + 100 * rng.below(4)),
+    price: 1 + rng.below(4),
+    zoning: if rng.below(3) == 0 { :industrial } else { :residential },
+    utilities: if rng.below(3) == 0 { [] } else { [:gas] },
+  )
+
+  marks: List<Mark?> = [none, :useful, :not_useful, :not_useful]
+  posted(id, facts, marks[rng.below(4)])
+}
+
+test "the best suggestion mends as many mistakes as the best of all small changes" (seed: u64) {
+  search = [wish(:min_acres(2)), must(:max_price(3)), wish(:zoning([:residential]))]
+  var rng = random.new(seed)
+  var past: List<PastPost> = [posted("liked", lot(acres: 3, price: 2, utilities: [:gas]), :useful)]
+  for i in 0..12 { past.push(random_post(edit rng, "{i}")) }
+
+  is_noisy = health.assess(search, past).too_noisy
+  useful = past.filter(post => post.mark == :useful)
+  var fewest = mistakes(search, past)
+  for after in every_revision(search).flat_map(halfway => every_revision(halfway)) {
+    drops = useful.any(post => matches(search, post.facts) and not matches(after, post.facts))
+    admits = useful.any(post => matches(after, post.facts) and not matches(search, post.facts))
+    if keeps_essentials(search, after) and not drops and (admits or is_noisy) {
+      fewest = min(fewest, mistakes(after, past))
+    }
+  }
+
+  best = proposed(search, past).first() else copy search[..]
+  expect mistakes(best, past) == fewest
 }
