@@ -1,0 +1,135 @@
+#!/usr/bin/env python3
+"""Runs the built server through its heaviest requests and a kill.
+
+The program's path is in PROGRAM, and a free port in PORT. POSTS sets how many posts there are.
+"""
+import http.client
+import json
+import os
+import random
+import subprocess
+import time
+from concurrent.futures import ThreadPoolExecutor
+
+MAX_POSTS, SEARCHES, CLIENTS = 50_000, 100, 32
+POSTS = int(os.environ.get("POSTS", 2_000))
+PASSWORD = "a long password"
+ZONINGS = "residential multifamily mixed_use agricultural commercial industrial unzoned".split()
+
+
+def start():
+    settings = dict(os.environ, ADMIN_NAME="admin", ADMIN_PASSWORD=PASSWORD)
+    process = subprocess.Popen([os.environ["PROGRAM"]], env=settings, stdout=subprocess.PIPE,
+                               stderr=open("server.log", "a"))
+    assert process.stdout.readline(), "the server didn't start"
+    return process
+
+
+def send_all(token, calls, status):
+    connection = http.client.HTTPConnection("127.0.0.1", int(os.environ["PORT"]), timeout=60)
+    headers = {"content-type": "application/json"}
+    if token:
+        headers["authorization"] = f"Bearer {token}"
+    for method, path, body in calls:
+        connection.request(method, path, body and json.dumps(body).encode(), headers)
+        response = connection.getresponse()
+        reply = response.read()
+        assert response.status == status, (method, path, response.status, reply[:300])
+    connection.close()
+    return reply
+
+
+def call(token, method, path, body=None, status=200):
+    began = time.monotonic()
+    reply = send_all(token, [(method, path, body)], status)
+    print(f"{time.monotonic() - began:6.3f} s {len(reply):9} bytes  {method} {path}")
+    return json.loads(reply or "null")
+
+
+def call_at_once(token, calls, status):
+    with ThreadPoolExecutor(CLIENTS) as pool:
+        list(pool.map(lambda i: send_all(token, calls[i::CLIENTS], status), range(CLIENTS)))
+
+
+def hire(admin, name):
+    joined = call(None, "POST", "/join", {"name": name, "password": PASSWORD})
+    call(admin, "PUT", f"/people/{name}/roles", {"scout": name == "sam", "buyer": name != "sam"})
+    return joined["token"]
+
+
+def random_post(number):
+    return {
+        "region": "north",
+        "parcel": f"{number:060}",
+        "acres": random.randint(6_000, 9_999) / 100,
+        "price": random.randint(100_000, 9_000_000),
+        "zoning": random.choice(ZONINGS),
+        "utilities": random.sample(["water", "sewer", "power", "gas"], 3),
+        "note": "n" * 2_000,
+    }
+
+
+def search(*requirements):
+    conditions = [{"requires": requirement} for requirement in requirements]
+    return {"name": "Lots", "region": "north", "conditions": conditions}
+
+
+def whole_inbox(buyer):
+    ids, cursor = [], ""
+    while cursor is not None:
+        page = json.loads(send_all(buyer, [("GET", f"/inbox?limit=200&from={cursor}", None)], 200))
+        ids += [post["id"] for post in page["items"]]
+        cursor = page["next"]
+    return ids
+
+
+def loosen_a_silent_search(buyer):
+    """One useful near miss, the smallest parcel of all, leads to gaining every post."""
+    call_at_once(buyer, [("POST", "/searches", search({"max_price": 1}))] * (SEARCHES - 2), 201)
+    small = "/searches/" + call(buyer, "POST", "/searches", search({"max_acres": 50}), 201)["id"]
+    large = "/searches/" + call(buyer, "POST", "/searches", search({"min_acres": 100}), 201)["id"]
+    call(buyer, "POST", "/searches", search(), 409)
+    smallest = call(buyer, "POST", f"{small}/near-misses")["items"][0]
+    call(buyer, "PUT", f"/marks/{smallest['id']}", {"mark": "useful"})
+    assert call(buyer, "GET", f"{large}/matches")["items"] == []
+
+    [best] = call(buyer, "GET", f"{large}/suggestions")["suggestions"]
+    assert len(best["gained"]) == POSTS
+    accepted = call(buyer, "POST", f"{large}/suggestions/{best['id']}/accept")
+    assert len(accepted["delivered"]) == POSTS - 3
+
+
+def tighten_a_search_for_everything(buyer):
+    """With nothing marked useful, every tightening has to be tried, and the best lose the most."""
+    path = "/searches/" + call(buyer, "POST", "/searches", search(), 201)["id"]
+    marked = whole_inbox(buyer)
+    call_at_once(buyer, [("PUT", f"/marks/{id}", {"mark": "not_useful"}) for id in marked], 200)
+    suggestions = call(buyer, "GET", f"{path}/suggestions")["suggestions"]
+    assert len(suggestions) == 5
+    assert call(buyer, "POST", f"{path}/suggestions/{suggestions[0]['id']}/accept")["delivered"] == []
+    call(buyer, "DELETE", path, status=204)
+
+
+random.seed(1)
+server = start()
+try:
+    admin = call(None, "POST", "/login", {"name": "admin", "password": PASSWORD})["token"]
+    sam, ann, bo = (hire(admin, name) for name in ["sam", "ann", "bo"])
+    call_at_once(sam, [("POST", "/posts", random_post(i)) for i in range(1, POSTS)], 201)
+    call(sam, "POST", "/posts", dict(random_post(0), acres=55), 201)
+    if POSTS == MAX_POSTS:
+        call(sam, "POST", "/posts", random_post(POSTS), 409)
+    call(sam, "GET", "/posts?limit=200")
+    loosen_a_silent_search(ann)
+    tighten_a_search_for_everything(bo)
+
+    server.kill()
+    server.wait()
+    server = start()
+    inbox = whole_inbox(ann)
+    assert len(inbox) == len(set(inbox)) == POSTS - 3
+    assert len(call(ann, "GET", "/near-misses")["items"]) == 3
+    server.terminate()
+    assert server.wait(30) == 0, "the server didn't stop cleanly"
+finally:
+    server.kill()
