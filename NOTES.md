@@ -17,3 +17,21 @@ The spec leaves these open. Each has the answer that the program gives today.
 5. Every post that matches one of my searches reaches me, and nothing else lands in my inbox.
 6. A suggestion changes only one or two conditions, and only once I accept it.
 7. Nobody else can see or change my searches, my inbox or my marks.
+
+## Other rules
+- A post can't be edited or withdrawn. To correct one, a scout posts the parcel again.
+- Posts in a region are of the same parcel if their numbers have the same letters and digits, whatever the case.
+- A region is any name of lower-case letters, digits and hyphens.
+- A limit includes its own value. A search has at most one condition of each kind, or for each utility, and no minimum above its maximum.
+- A search changes only by an accepted suggestion. To rewrite one, the buyer saves another and deletes the first.
+- Marks, and what has been seen, belong to the buyer. They hold for all of that buyer's searches, and outlast them.
+- A post stays in the inbox even if a change stops it from matching.
+- A near miss is an unseen post that's within 50% of each limit that it misses. Posts of the last seven days come first, then the nearest, then the newest. The wrong zoning or a missing utility counts as 25% off.
+- A week starts on Monday, in UTC. Near misses are drawn when the buyer asks, and a week's unused ones don't carry over.
+- A post is *wanted* if it's marked useful and none of the buyer's searches matches it, and *unwanted* if it's marked not useful.
+- A search is too quiet if it matches under four posts of the last four weeks, or misses a wanted post that meets its essentials. It's too noisy if over a quarter of its marked matches are unwanted.
+- A suggestion has to admit a wanted post, or remove an unwanted one from a noisy search. Together those have to outnumber the unwanted posts that it admits, and some past post has to match afterward. So a quiet search gets no suggestion until a near miss is marked useful.
+- Suggestions are ranked by that margin, then by losing fewer other posts, changing fewer conditions and gaining fewer other posts. A change to two conditions is offered only if it outranks the best change to each.
+- A suggestion may add or drop a condition. It moves a limit just far enough to admit or shut out a marked post, and at most 32 values are tried in each direction.
+- Someone who loses the buyer's role can't read their rows, but their searches go on collecting posts in case they get it back. Accounts aren't deleted.
+- A region or a scout can have 50,000 posts, and a buyer 100 searches. One more gets 409. A note can have 2,000 bytes, a search's name 200, and a region or a parcel number 60.
