@@ -198,6 +198,17 @@ test "a search gets three new near misses a week, however often its buyer asks" 
   })
 }
 
+test "two draws at once share the week's three near misses" {
+  with_server(() => {
+    ann = sign_up("ann")
+    set_roles("ann", scout: true, buyer: true)
+    draw = "{save_search(ann)}/near-misses"
+    for acres in 6..=9 { post(ann, Lot { parcel: "A{acres}", acres: F64(acres) }) }
+    replies = simulate(only: [], () => tasks.map_index(2, _ => ann.post(draw, "")))
+    for reply in replies { expect parcels(reply) == "A9 A8 A7" }
+  })
+}
+
 // Saves a search that's too quiet, and returns its path. It misses "wanted", a near miss that the
 // buyer found useful, and "unseen", which they've never been shown.
 fn quiet_search(scout: TestClient, buyer: TestClient) -> Text {
