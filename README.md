@@ -69,7 +69,7 @@ The proofs take the store's word for what it does.
 
 **Checked at run time**
 - A suggestion changes one or two conditions.
-- Whatever route makes a write, nothing is saved if it loosens an essential condition, changes a search so that a useful post stops matching, puts a post that doesn't match in an inbox, or edits someone else's search or mark.
+- Whatever route makes a write, nothing is saved if it loosens an essential condition, changes a search so that any post of a useful parcel stops matching, puts a post that doesn't match in an inbox, or edits someone else's search or mark.
 
 **Only tested**
 - What each condition means, and which parcel numbers are the same.

@@ -2,13 +2,13 @@
 // synced to a log on disk before its response is sent.
 import json { Json }
 import time
-import server/private_rows { Private }
+import server/private_rows { Private, Reader }
 import server/saved_state { Tx }
 import server/store
 import ./core/changes { keeps_essentials }
 import ./core/conditions { Condition }
 import ./core/history { Mark }
-import ./core/land { Facts, ParcelNumber, Region }
+import ./core/land { Facts, parcel_key, ParcelNumber, Region }
 
 pub const admin_role = 1
 pub const weekly_near_misses = 3  // for one search
@@ -166,13 +166,25 @@ pub State is saved_state.Stored {
       reader = private_rows.read_as(buyer)
       was = old_row?.read(reader) else return true  // It's a new search.
       now = new_row?.read(reader) else return true  // Its buyer deleted it.
-      keeps_essentials(was.conditions, now.conditions) and marks.all().under(buyer).all(row => {
-        if row.value().read(reader) is not some(:useful) { return true }
-        post = posts.get(row.key().1) else return false
-        now.matches(post) or not was.matches(post)
-      })
+      keeps_essentials(was.conditions, now.conditions)
+        and not after.drops_useful_parcel(reader, was, now)
     })
 
-    tx.guard_rule("a changed search keeps its essentials and its useful posts", safely_changed)
+    tx.guard_rule("a changed search keeps its essentials and its useful parcels", safely_changed)
   }
+}
+
+// Returns whether a change to a search stops any post of a useful parcel from matching. It reads
+// the tables itself, so that a slip in gathering the posts for a preview isn't repeated here.
+fn State.drops_useful_parcel(self, reader: Reader, was: Search, now: Search) -> Bool {
+  var useful = Set<List<u8>>()
+  for row in @marks.all().under(reader.owner) {
+    if row.value().read(reader) is not some(:useful) { continue }
+    post = @posts.get(row.key().1) else panic("posts are never removed")
+    if post.region == was.region { useful.add(parcel_key(post.parcel)) }
+  }
+
+  @posts.all_with_key(it => it.region, was.region).any(row => row.read(post => {
+    was.matches(post) and not now.matches(post) and useful.has(parcel_key(post.parcel))
+  }))
 }

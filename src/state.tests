@@ -120,9 +120,25 @@ fn may_cap_price(before: State, price: land.Dollars) -> Bool {
   is_allowed(before, "ann", state => put_search(edit state, "ann", "s", capped))
 }
 
-test "a changed search keeps its essentials and its useful posts" {
+test "a changed search keeps its essentials and its useful parcels" {
   var before = searching()
   expect may_cap_price(before, 499) and not may_cap_price(before, 601)
   put_mark(edit before, "cheap")
   expect may_cap_price(before, 500) and not may_cap_price(before, 499)
+}
+
+test "a useful mark protects the parcel's other posts, for that buyer and in that region" {
+  (buyer, region, parcel, mark, protects) = each(
+    ("ann", "north", "a-", Mark.useful, true),
+    ("bo", "north", "a-", Mark.useful, false),
+    ("ann", "south", "a-", Mark.useful, false),
+    ("ann", "north", "B", Mark.useful, false),
+    ("ann", "north", "a-", Mark.not_useful, false),
+  )
+
+  // The marked post doesn't match, so all that's at stake is "cheap", a post of parcel "A".
+  var before = searching()
+  before.posts.put("marked", Post { ..post_by("sam", region, price: 900), parcel })
+  before.marks.put((buyer, "marked"), Private(buyer, mark))
+  expect may_cap_price(before, 500) and may_cap_price(before, 499) != protects
 }
