@@ -1,6 +1,6 @@
 // Changes to a search's conditions, and which of them leave its essential ones intact.
 import json { Json }
-import ./conditions { Condition, Requirement, Subject }
+import ./conditions { Condition, has_one_per_subject, Requirement, Subject }
 import ./land { Facts, Utility }
 
 pub const subjects: List<Subject> = all_subjects()
@@ -12,6 +12,16 @@ fn all_subjects() -> List<Subject> {
 }
 
 pub fn condition_on(conditions: [Condition], subject: Subject) -> Condition? {
+  claim if result is some(found) {
+    conditions.has(found) and found.requires.subject() == subject
+  }
+
+  claim if has_one_per_subject(conditions) {
+    every condition in conditions {
+      if condition.requires.subject() == subject { result == condition }
+    }
+  }
+
   conditions.first_where(condition => condition.requires.subject() == subject)
 }
 
@@ -33,13 +43,71 @@ pub fn revised(conditions: [Condition], subject: Subject, to: Requirement?) -> L
 pub data Change { from: Condition?, to: Condition? }
 pub Change is Json { writes_null = true }
 
+// Whether these changes are all that differs between two lists of conditions, and each is real.
+pub spec fn tell_all(changes: [Change], before: [Condition], after: [Condition]) -> Bool {
+  (every was in before { is_kept_or_told(was, after, changes) })
+    and (every now in after { is_old_or_told(now, before, changes) })
+    and every change in changes { is_real(change, before, after) }
+}
+
+spec fn is_kept_or_told(was: Condition, after: [Condition], changes: [Change]) -> Bool {
+  after.has(was) or any change in changes { change.from == was }
+}
+
+spec fn is_old_or_told(now: Condition, before: [Condition], changes: [Change]) -> Bool {
+  before.has(now) or any change in changes { change.to == now }
+}
+
+// Whether a change takes one condition away, brings one in, or does both on the same subject.
+spec fn is_real(change: Change, before: [Condition], after: [Condition]) -> Bool {
+  match (change.from, change.to) {
+    (some(was), some(now)) => is_only_in(before, after, was)
+      and is_only_in(after, before, now)
+      and was.requires.subject() == now.requires.subject()
+    (some(was), none) => is_only_in(before, after, was)
+    (none, some(now)) => is_only_in(after, before, now)
+    (none, none) => false
+  }
+}
+
+spec fn is_only_in(these: [Condition], others: [Condition], condition: Condition) -> Bool {
+  these.has(condition) and not others.has(condition)
+}
+
+// The number of subjects on which a condition is added, dropped or replaced.
+pub spec fn subjects_changed(before: [Condition], after: [Condition]) -> Int {
+  subjects.count(subject => differ_on(subject, before, after))
+}
+
+spec fn differ_on(subject: Subject, before: [Condition], after: [Condition]) -> Bool {
+  (any was in before { was.requires.subject() == subject and not after.has(was) })
+    or any now in after { now.requires.subject() == subject and not before.has(now) }
+}
+
 pub fn between(before: [Condition], after: [Condition]) -> List<Change> {
-  subjects
-    .map(subject => Change {
-      from: condition_on(before, subject),
-      to: condition_on(after, subject),
-    })
-    .filter(change => change.from != change.to)
+  claim if has_one_per_subject(before) and has_one_per_subject(after) {
+    tell_all(result, before, after) and result.size == subjects_changed(before, after)
+  }
+
+  var changes = List<Change>()
+  for at, subject in subjects {
+    invariant if has_one_per_subject(before) and has_one_per_subject(after) {
+      done = subjects[..at]
+      changes.size == done.count(each => differ_on(each, before, after))
+        and (every change in changes { is_real(change, before, after) })
+        and (every was in before {
+          if done.has(was.requires.subject()) { is_kept_or_told(was, after, changes) }
+        })
+        and every now in after {
+          if done.has(now.requires.subject()) { is_old_or_told(now, before, changes) }
+        }
+    }
+
+    change = Change { from: condition_on(before, subject), to: condition_on(after, subject) }
+    if change.from != change.to { changes.push(change) }
+  }
+
+  changes
 }
 
 pub spec fn meets_essentials(conditions: [Condition], facts: Facts) -> Bool {

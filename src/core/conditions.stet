@@ -49,8 +49,30 @@ pub fn matches(conditions: [Condition], facts: Facts) -> Bool {
 
 pub type Flaw = repeated_subject | empty_range
 
+pub spec fn has_one_per_subject(conditions: [Condition]) -> Bool {
+  every i, first in conditions {
+    every j, second in conditions {
+      if first.requires.subject() == second.requires.subject() { i == j }
+    }
+  }
+}
+
+pub spec fn makes_sense(conditions: [Condition]) -> Bool {
+  has_one_per_subject(conditions) and every lower in conditions {
+    every upper in conditions {
+      match (lower.requires, upper.requires) {
+        (:min_acres(least), :max_acres(most)) => least <= most
+        (:min_price(least), :max_price(most)) => least <= most
+        else => true
+      }
+    }
+  }
+}
+
 // Returns why these conditions make no sense together, or none if they do.
 pub fn flaw(conditions: [Condition]) -> Flaw? {
+  claim (result is none) == makes_sense(conditions)
+
   for i, first in conditions {
     for j, second in conditions {
       if i != j and first.requires.subject() == second.requires.subject() {

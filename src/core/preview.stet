@@ -3,8 +3,8 @@
 import codec
 import json { Json }
 import sha256
-import ./changes { Change, condition_on, keeps_essentials, meets_essentials, subjects }
-import ./conditions { Condition, flaw, matches }
+import ./changes { Change, keeps_essentials, meets_essentials, tell_all }
+import ./conditions { Condition, flaw, has_one_per_subject, makes_sense, matches }
 import ./history { PastPost, useful_parcels }
 import ./land { Facts }
 
@@ -24,6 +24,11 @@ pub fn preview(before: [Condition], after: [Condition], past: [PastPost]) -> Pre
         == past.filter(post => matches(after, post.facts) and not matches(before, post.facts))
       and shown.lost
         == past.filter(post => matches(before, post.facts) and not matches(after, post.facts))
+  }
+
+  // It names one or two changes, and nothing else differs.
+  claim if result is some(shown) and has_one_per_subject(before) {
+    1 <= shown.changes.size <= 2 and tell_all(shown.changes, before, after) and makes_sense(after)
   }
 
   // Nothing that an essential condition rules out can match, and the new essentials rule it out
