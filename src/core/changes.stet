@@ -116,8 +116,26 @@ pub spec fn meets_essentials(conditions: [Condition], facts: Facts) -> Bool {
   }
 }
 
+// Whether a requirement is on the same subject as an earlier one, and admits no parcel that the
+// earlier one refused.
+spec fn admits_no_more(now: Requirement, was: Requirement) -> Bool {
+  now.subject() == was.subject() and every facts: Facts {
+    if now.is_met_by(facts) { was.is_met_by(facts) }
+  }
+}
+
+pub spec fn loosens_no_essential(before: [Condition], after: [Condition]) -> Bool {
+  every was in before {
+    if was.essential {
+      any now in after { now.essential and admits_no_more(now.requires, was.requires) }
+    }
+  }
+}
+
 // Returns whether each essential condition is still essential, and at least as strict.
 pub fn keeps_essentials(before: [Condition], after: [Condition]) -> Bool {
+  claim result == loosens_no_essential(before, after)
+
   // Any parcel that the essentials ruled out is still ruled out by them, posted yet or not.
   claim if result {
     every facts: Facts {
@@ -132,12 +150,11 @@ pub fn keeps_essentials(before: [Condition], after: [Condition]) -> Bool {
 }
 
 fn is_as_strict(now: Requirement, was: Requirement) -> Bool {
-  claim if result {
-    every facts: Facts {
-      if now.is_met_by(facts) { was.is_met_by(facts) }
-    }
-  }
+  claim result == admits_no_more(now, was)
 
+  // If it isn't as strict, this parcel shows it.
+  spec edge = at_the_edge(now, was)
+  prove now.is_met_by(edge)
   match (now, was) {
     (:min_acres(limit), :min_acres(earlier)) => limit >= earlier
     (:max_acres(limit), :max_acres(earlier)) => limit <= earlier
@@ -146,5 +163,20 @@ fn is_as_strict(now: Requirement, was: Requirement) -> Bool {
     (:zoning(allowed), :zoning(earlier)) => allowed.all(zoning => earlier.has(zoning))
     (:utility(utility), :utility(earlier)) => utility == earlier
     else => false
+  }
+}
+
+// A parcel that only just meets `now`, and misses `was` if any such parcel does.
+spec fn at_the_edge(now: Requirement, was: Requirement) -> Facts {
+  plain = Facts { acres: 1, price: 0, zoning: :unzoned, utilities: [] }
+  match now {
+    :min_acres(acres) | :max_acres(acres) => Facts { ..plain, acres }
+    :min_price(price) | :max_price(price) => Facts { ..plain, price }
+    :utility(utility) => Facts { ..plain, utilities: [utility] }
+    :zoning(allowed) => Facts {
+      ..plain,
+      zoning: allowed.first_where(zoning => not was.is_met_by(Facts { ..plain, zoning }))
+        else allowed[0],
+    }
   }
 }

@@ -28,5 +28,9 @@ pub fn useful_parcels(past: [PastPost]) -> Set<List<u8>> {
     if post.mark == :useful { result.has(post.parcel) }
   }
 
+  claim every parcel in result {
+    any post in past { post.mark == :useful and post.parcel == parcel }
+  }
+
   Set.of(past.filter(post => post.mark == :useful).map(post => post.parcel))
 }

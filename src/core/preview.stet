@@ -3,7 +3,9 @@
 import codec
 import json { Json }
 import sha256
-import ./changes { Change, keeps_essentials, meets_essentials, tell_all }
+import ./changes {
+  Change, keeps_essentials, loosens_no_essential, meets_essentials, subjects_changed, tell_all,
+}
 import ./conditions { Condition, flaw, has_one_per_subject, makes_sense, matches }
 import ./history { PastPost, useful_parcels }
 import ./land { Facts }
@@ -13,6 +15,23 @@ pub type Preview {
   pub readonly changes: List<Change>,
   pub readonly gained: List<PastPost>,
   pub readonly lost: List<PastPost>,
+}
+
+pub spec fn is_small_and_safe(before: [Condition], after: [Condition], past: [PastPost]) -> Bool {
+  makes_sense(after)
+    and 1 <= subjects_changed(before, after) <= 2
+    and loosens_no_essential(before, after)
+    and drops_no_useful_parcel(before, after, past)
+}
+
+spec fn drops_no_useful_parcel(before: [Condition], after: [Condition], past: [PastPost]) -> Bool {
+  every marked in past {
+    every post in past {
+      if marked.mark == :useful and post.parcel == marked.parcel and matches(before, post.facts) {
+        matches(after, post.facts)
+      }
+    }
+  }
 }
 
 // Returns none unless going from `before` to `after` is a small and safe change.
@@ -42,14 +61,11 @@ pub fn preview(before: [Condition], after: [Condition], past: [PastPost]) -> Pre
   }
 
   // No post of a useful parcel stops matching.
-  claim if result is some(shown) {
-    every marked in past {
-      every post in past {
-        if marked.mark == :useful and post.parcel == marked.parcel and matches(before, post.facts) {
-          matches(shown.conditions, post.facts)
-        }
-      }
-    }
+  claim if result is some(shown) { drops_no_useful_parcel(before, shown.conditions, past) }
+
+  // It refuses nothing else, so every small and safe change passes.
+  claim if has_one_per_subject(before) {
+    (result is not none) == is_small_and_safe(before, after, past)
   }
 
   differences = changes.between(before, after)
