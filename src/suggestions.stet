@@ -6,8 +6,8 @@ import json { Json }
 import server/http { Request, Response, SignedIn }
 import server/verbs { Verbs }
 import ./access { Buyer }
-import ./core/changes { Change }
-import ./core/conditions { Condition }
+import ./core/changes { Change, tell_all }
+import ./core/conditions { Condition, makes_sense }
 import ./core/health { Health }
 import ./core/history { Mark, PastPost }
 import ./core/land { Facts }
@@ -16,7 +16,7 @@ import ./core/suggest
 import ./delivery
 import ./searches { SearchView }
 import ./state { database, Search, State }
-import ./stored { saved_mark }
+import ./stored { is_fair_change, is_gained, is_lost, saved_mark }
 
 pub fn add_routes(edit router: http.Router<Text>) {
   router.read("GET /searches/:id/suggestions", list)
@@ -74,6 +74,8 @@ data ListedPost { id: Text, parcel: Text, facts: Flat<Facts>, mark: Mark?, seen:
 ListedPost is Json { writes_null = true }
 
 fn listed(state: State, buyer: Buyer, post: PastPost) -> ListedPost {
+  claim result.id == post.id
+
   ListedPost {
     id: post.id,
     parcel: state.posts.read(post.id, stored => stored.parcel)
@@ -92,9 +94,59 @@ data Suggestion is Json {
   lost: List<ListedPost>,
 }
 
+// Whether a suggestion is fair, and tells the whole truth about its changes and the stored posts.
+spec fn is_truthful(offer: Suggestion, state: State, buyer: Text, search: Search) -> Bool {
+  is_fair_change(state, buyer, search, offer.conditions)
+    and tell_all(offer.changes, search.conditions, offer.conditions)
+    and 1 <= offer.changes.size <= 2
+    and lists_exactly(
+      offer.gained.map(post => post.id),
+      offer.lost.map(post => post.id),
+      state,
+      search,
+      offer.conditions,
+    )
+}
+
+spec fn lists_exactly(
+  gained: [Text],
+  lost: [Text],
+  state: State,
+  was: Search,
+  after: [Condition],
+) -> Bool {
+  gained.all_distinct(id => id)
+    and lost.all_distinct(id => id)
+    and (every id: Text { gained.has(id) == is_gained(state, id, was, after) })
+    and every id: Text { lost.has(id) == is_lost(state, id, was, after) }
+}
+
+// What a preview claims of a whole history is true of the store.
+proof fn holds_of_store(
+  shown: Preview,
+  past: [PastPost],
+  state: State,
+  buyer: Text,
+  search: Search,
+) {
+  require is_whole_history(past, state, buyer, search.region)
+  require preview.preview(search.conditions, shown.conditions, past) == some(shown)
+
+  claim if makes_sense(search.conditions) { is_fair_change(state, buyer, search, shown.conditions) }
+  claim lists_exactly(
+    shown.gained.map(post => post.id),
+    shown.lost.map(post => post.id),
+    state,
+    search,
+    shown.conditions,
+  )
+}
+
 fn view(state: State, buyer: Buyer, shown: Preview) -> Suggestion {
   claim result.gained.map(post => post.id) == shown.gained.map(post => post.id)
   claim result.lost.map(post => post.id) == shown.lost.map(post => post.id)
+  claim result.changes == shown.changes and result.conditions == shown.conditions
+  claim result.id == shown.id()
 
   Suggestion {
     id: shown.id(),
@@ -107,17 +159,26 @@ fn view(state: State, buyer: Buyer, shown: Preview) -> Suggestion {
 
 data Advice is Json { health: Health, suggestions: List<Suggestion> }
 
+fn advice(state: State, buyer: Buyer, search: Search, now: Moment) -> Advice {
+  claim if makes_sense(search.conditions) {
+    every offer in result.suggestions { is_truthful(offer, state, buyer.id(), search) }
+  }
+
+  past = past_posts(state, buyer, search, now)
+  var offers = List<Suggestion>()
+  for shown in suggest.suggestions(search.conditions, past) {
+    proof holds_of_store(shown, past, state, buyer.id(), search)
+    offers.push(view(state, buyer, shown))
+  }
+
+  Advice { health: health.assess(search.conditions, past), suggestions: offers }
+}
+
 fn list(caller: SignedIn<Text>, request: Request, id: Str) -> Advice {
   now = Clock.now()
   database.read(request, state => {
     buyer = access.reading_buyer(state, caller)
-    search = buyer.search(state, id)
-    past = past_posts(state, buyer, search, now)
-    Advice {
-      health: health.assess(search.conditions, past),
-      suggestions: suggest.suggestions(search.conditions, past)
-        .map(shown => view(state, buyer, shown)),
-    }
+    advice(state, buyer, buyer.search(state, id), now)
   })
 }
 

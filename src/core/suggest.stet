@@ -12,6 +12,10 @@ const max_suggestions = 5
 
 // Returns the best changes first, each on a different subject or pair of subjects.
 pub fn suggestions(conditions: [Condition], past: [PastPost]) -> List<Preview> {
+  claim every shown in result {
+    preview.preview(conditions, shown.conditions, past) == some(shown)
+  }
+
   judge = Judge(conditions, past)
   evidence = Evidence(conditions, past)
   dials = subjects.map(subject => Dial(subject, conditions, evidence, past))
