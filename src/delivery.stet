@@ -15,10 +15,13 @@ pub fn show_once(edit state: State, buyer: Str, post: Str, how: Sighting) -> ign
   true
 }
 
-// Delivers a new post to each buyer who has a search that it matches.
-pub fn deliver_post(edit state: State, edit tx: Tx, id: Str, post: Post) {
+// Delivers a new post to each buyer who has a search that it matches. The post's own id
+// orders its sightings. If each took a new one, the gap before the scout's next id would tell them
+// how many searches had matched.
+pub fn deliver_post(edit state: State, id: Str, post: Post) {
   for (buyer, search) in access.searches_matching(state, post) {
-    show_once(edit state, buyer, id, sighting(edit tx, :inbox, search))
+    how = Sighting { channel: :inbox, search, at: post.posted_at, order: id }
+    show_once(edit state, buyer, id, how)
   }
 }
 

@@ -385,6 +385,23 @@ test "nobody else can tell what Ann searches for, sees, marks or accepts" {
   })
 }
 
+// Ids that are made in the same millisecond count upward, so a gap between two would show how many
+// searches the first post matched. A scout could then find a buyer's limits by trial.
+test "a scout can't tell whether a post matched a search" {
+  two_worlds.run(with_server, worlds => {
+    (sam, ann) = (hire_scout("sam"), hire_buyer("ann"))
+    saved = worlds.secretly_either(
+      owner: ann,
+      outsiders: [sam],
+      () => ann.post("/searches", search_body(`[{"requires":{"max_price":600000}}]`)),
+      () => ann.post("/searches", search_body(`[{"requires":{"max_price":400000}}]`)),
+    )
+
+    _ = tasks.map_index(2, _ => post(sam, Lot { parcel: "probe", price: 500_000 }))
+    expect sam.post("/searches/{saved.text_at("id")}/suggestions/1/accept", "").status() == 403
+  })
+}
+
 test "a month of posts, marks and accepted changes agrees with a plain model" {
   set_time_limit(5m)
   seed = u64(each(0..20))

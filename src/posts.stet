@@ -51,7 +51,7 @@ fn create(caller: SignedIn<Text>, request: Request, new: NewPost) -> Response {
     post = Post { scout: tx.user_id, posted_at: tx.now, region, parcel, facts, note }
     id = tx.new_id()
     state.posts.insert(id, post)
-    delivery.deliver_post(edit state, edit tx, id, post)
+    delivery.deliver_post(edit state, id, post)
     Created(view(id, post)).respond()
   })
 }
