@@ -5,6 +5,7 @@ import server/private_rows { Private, Reader }
 import server/saved_state { Tx }
 import ./core/history { Mark }
 import ./state { Post, Search, State }
+import ./stored { saved_search }
 
 pub fn permit_scout(state: State, member: Str) {
   if not state.roles_of(member).scout {
@@ -69,8 +70,19 @@ pub fn Buyer.mark(self, state: State, post: Str) -> Mark? { @open(try state.mark
 // Returns the key of every search that a post matches. This looks inside all buyers' searches on a
 // scout's behalf, so it gives out only their keys.
 pub fn searches_matching(state: State, post: Post) -> List<(Text, Text)> {
+  claim every key: (Text, Text) {
+    result.has(key) == (saved_search(state, key.0, key.1) is some(search) and search.matches(post))
+  }
+
   var keys = List<(Text, Text)>()
   for row in state.searches.all_with_key(it => it.region, post.region) {
+    invariant every key: (Text, Text) {
+      keys.has(key)
+        == (not _rest.rows_left().has(key)
+          and saved_search(state, key.0, key.1) is some(saved)
+          and saved.matches(post))
+    }
+
     stored = row.value()
     search = stored.read(private_rows.read_as(stored.owner)) else panic("an owner can read a row")
     if search.matches(post) { keys.push(row.key()) }

@@ -3,6 +3,7 @@ import server/private_rows { Private }
 import server/saved_state { Tx }
 import ./access
 import ./state { Channel, Post, Search, Sighting, State }
+import ./stored { adds_just, fits, has_seen, only_fills_inboxes, saved_search, saved_sighting }
 
 pub fn sighting(edit tx: Tx, channel: Channel, search: Str) -> Sighting {
   Sighting { channel, search, at: tx.now, order: tx.new_id() }
@@ -10,6 +11,12 @@ pub fn sighting(edit tx: Tx, channel: Channel, search: Str) -> Sighting {
 
 // Shows a buyer a post, unless they've seen it. Returns whether it was new to them.
 pub fn show_once(edit state: State, buyer: Str, post: Str, how: Sighting) -> ignorable Bool {
+  claim result == not has_seen(old state, buyer, post)
+  claim if result { saved_sighting(state, buyer, post) == how }
+  claim every key: (Text, Text) {
+    (result and key == (buyer, post)) or state.sightings.row(key) == (old state).sightings.row(key)
+  }
+
   if state.sightings.has((buyer, post)) { return false }
   state.sightings.insert((buyer, post), Private(buyer, how))
   true
@@ -19,6 +26,13 @@ pub fn show_once(edit state: State, buyer: Str, post: Str, how: Sighting) -> ign
 // orders its sightings. If each took a new one, the gap before the scout's next id would tell them
 // how many searches had matched.
 pub fn deliver_post(edit state: State, id: Str, post: Post) {
+  claim only_fills_inboxes(old state, state)
+  claim every key: (Text, Text) {
+    if saved_search(state, key.0, key.1) is some(saved) and saved.matches(post) {
+      has_seen(state, key.0, id)
+    }
+  }
+
   for (buyer, search) in access.searches_matching(state, post) {
     how = Sighting { channel: :inbox, search, at: post.posted_at, order: id }
     show_once(edit state, buyer, id, how)
@@ -28,15 +42,46 @@ pub fn deliver_post(edit state: State, id: Str, post: Post) {
 // Delivers the past posts that a new or changed search matches, apart from those that its buyer has
 // seen. Returns the ids of the ones that it delivered.
 pub fn catch_up(edit state: State, edit tx: Tx, id: Str, search: Search) -> ignorable List<Text> {
-  how = sighting(edit tx, :inbox, id)
-  var matching = List<Text>(), delivered = List<Text>()
-  for row in state.posts.all_with_key(it => it.region, search.region) {
-    if search.matches(row.value()) { matching.push(row.key()) }
+  claim only_fills_inboxes(old state, state)
+  claim every post: Text {
+    result.has(post)
+      == (fits(state, post, search.region, search.conditions)
+        and not has_seen(old state, tx.user_id, post))
   }
 
-  for post in take matching {
+  claim result.all_distinct(post => post)
+  claim adds_just(result, tx.user_id, old state, state)
+
+  how = sighting(edit tx, :inbox, id)
+  matching = matching_posts(state, search)
+  var delivered = List<Text>()
+  for at, post in matching {
+    invariant adds_just(delivered, tx.user_id, old state, state)
+    invariant every each: Text {
+      delivered.has(each)
+        == (matching[..at].has(each) and not has_seen(old state, tx.user_id, each))
+    }
+
     if show_once(edit state, tx.user_id, post, how) { delivered.push(post) }
   }
 
   delivered
+}
+
+fn matching_posts(state: State, search: Search) -> List<Text> {
+  claim every id: Text {
+    result.has(id) == fits(state, id, search.region, search.conditions)
+  }
+
+  var ids = List<Text>()
+  for row in state.posts.all_with_key(it => it.region, search.region) {
+    invariant every id: Text {
+      ids.has(id)
+        == (fits(state, id, search.region, search.conditions) and not _rest.rows_left().has(id))
+    }
+
+    if search.matches(row.value()) { ids.push(row.key()) }
+  }
+
+  ids
 }

@@ -9,6 +9,7 @@ import ./core/changes { keeps_essentials }
 import ./core/conditions { Condition }
 import ./core/history { Mark }
 import ./core/land { Facts, parcel_key, ParcelNumber, Region }
+import ./stored { delivers_new_matches, owes_nothing }
 
 pub const admin_role = 1
 pub const weekly_near_misses = 3  // for one search
@@ -171,6 +172,12 @@ pub State is saved_state.Stored {
     })
 
     tx.guard_rule("a changed search keeps its essentials and its useful parcels", safely_changed)
+
+    // These are proved of every route, and never run.
+    if not tx.skips_proof {
+      proved require if owes_nothing(before) { owes_nothing(after) }
+      proved require if owes_nothing(before) { delivers_new_matches(before, after) }
+    }
   }
 }
 

@@ -5,7 +5,21 @@ import ./core/changes { loosens_no_essential, subjects_changed }
 import ./core/conditions { Condition, makes_sense, matches }
 import ./core/history { Mark }
 import ./core/land { parcel_key }
-import ./state { Search, State }
+import ./state { Search, Sighting, State }
+
+pub spec fn saved_search(state: State, buyer: Text, id: Text) -> Search? {
+  row = try state.searches.row((buyer, id))
+  try row.read(private_rows.read_as(row.owner))
+}
+
+pub spec fn saved_sighting(state: State, buyer: Text, post: Text) -> Sighting? {
+  row = try state.sightings.row((buyer, post))
+  try row.read(private_rows.read_as(row.owner))
+}
+
+pub spec fn has_seen(state: State, buyer: Text, post: Text) -> Bool {
+  state.sightings.row((buyer, post)) is not none
+}
 
 pub spec fn saved_mark(state: State, buyer: Text, post: Text) -> Mark? {
   row = try state.marks.row((buyer, post))
@@ -45,3 +59,52 @@ pub spec fn is_fair_change(state: State, buyer: Text, was: Search, after: [Condi
       }
     }
 }
+
+// Whether a buyer has such a search, and it matches this post.
+pub spec fn is_match(state: State, buyer: Text, search: Text, post: Text) -> Bool {
+  saved_search(state, buyer, search) is some(saved)
+    and fits(state, post, saved.region, saved.conditions)
+}
+
+// Whether every sighting is as it was, apart from new ones in inboxes.
+pub spec fn only_fills_inboxes(before: State, after: State) -> Bool {
+  every key: (Text, Text) {
+    after.sightings.row(key) == before.sightings.row(key)
+      or (not has_seen(before, key.0, key.1)
+        and saved_sighting(after, key.0, key.1)?.channel == :inbox)
+  }
+}
+
+// Whether this buyer is shown these posts, and nobody is shown anything else.
+pub spec fn adds_just(posts: [Text], buyer: Text, before: State, after: State) -> Bool {
+  every key: (Text, Text) {
+    has_seen(after, key.0, key.1)
+      == (has_seen(before, key.0, key.1) or (key.0 == buyer and posts.has(key.1)))
+  }
+}
+
+// Whether every buyer has been shown every post that one of their searches matches.
+pub spec fn owes_nothing(state: State) -> Bool {
+  every buyer: Text {
+    every search: Text {
+      every post: Text {
+        if is_match(state, buyer, search, post) { has_seen(state, buyer, post) }
+      }
+    }
+  }
+}
+
+// Whether each match that its buyer hadn't seen before a change is in their inbox after it.
+pub spec fn delivers_new_matches(before: State, after: State) -> Bool {
+  every buyer: Text {
+    every search: Text {
+      every post: Text {
+        if is_match(after, buyer, search, post) and not has_seen(before, buyer, post) {
+          saved_sighting(after, buyer, post)?.channel == :inbox
+        }
+      }
+    }
+  }
+}
+
+pub proof fn new_server_owes_nothing() { claim owes_nothing(State {}) }
