@@ -4,6 +4,7 @@ import error
 import format { Flat }
 import json { Json }
 import server/http { Request, Response, SignedIn }
+import server/saved_state { Tx }
 import server/verbs { Verbs }
 import ./access { Buyer }
 import ./core/changes { Change, tell_all }
@@ -11,12 +12,15 @@ import ./core/conditions { Condition, makes_sense }
 import ./core/health { Health }
 import ./core/history { Mark, PastPost }
 import ./core/land { Facts }
-import ./core/preview { Preview }
+import ./core/preview { Preview, Promise }
 import ./core/suggest
 import ./delivery
 import ./searches { SearchView }
 import ./state { database, Search, State }
-import ./stored { is_fair_change, is_gained, is_lost, saved_mark }
+import ./stored {
+  adds_just, has_seen, is_fair_change, is_gained, is_lost, only_fills_inboxes, owes_nothing,
+  saved_mark, saved_search,
+}
 
 pub fn add_routes(edit router: http.Router<Text>) {
   router.read("GET /searches/:id/suggestions", list)
@@ -94,59 +98,37 @@ data Suggestion is Json {
   lost: List<ListedPost>,
 }
 
-// Whether a suggestion is fair, and tells the whole truth about its changes and the stored posts.
-spec fn is_truthful(offer: Suggestion, state: State, buyer: Text, search: Search) -> Bool {
-  is_fair_change(state, buyer, search, offer.conditions)
-    and tell_all(offer.changes, search.conditions, offer.conditions)
-    and 1 <= offer.changes.size <= 2
-    and lists_exactly(
-      offer.gained.map(post => post.id),
-      offer.lost.map(post => post.id),
-      state,
-      search,
-      offer.conditions,
-    )
+// Whether a reply makes this promise, under that promise's id.
+spec fn Suggestion.makes(self, promise: Promise) -> Bool {
+  @id == promise.id()
+    and @conditions == promise.conditions
+    and @changes == promise.changes
+    and @gained.map(post => post.id) == promise.gained
+    and @lost.map(post => post.id) == promise.lost
 }
 
-spec fn lists_exactly(
-  gained: [Text],
-  lost: [Text],
-  state: State,
-  was: Search,
-  after: [Condition],
-) -> Bool {
-  gained.all_distinct(id => id)
+// Whether a promise is of a fair change, and is the whole truth about it and the stored posts.
+spec fn is_truthful(promise: Promise, state: State, buyer: Text, was: Search) -> Bool {
+  Promise { conditions, changes, gained, lost } = promise
+  is_fair_change(state, buyer, was, conditions)
+    and tell_all(changes, was.conditions, conditions)
+    and 1 <= changes.size <= 2
+    and gained.all_distinct(id => id)
     and lost.all_distinct(id => id)
-    and (every id: Text { gained.has(id) == is_gained(state, id, was, after) })
-    and every id: Text { lost.has(id) == is_lost(state, id, was, after) }
+    and (every id: Text { gained.has(id) == is_gained(state, id, was, conditions) })
+    and every id: Text { lost.has(id) == is_lost(state, id, was, conditions) }
 }
 
 // What a preview claims of a whole history is true of the store.
-proof fn holds_of_store(
-  shown: Preview,
-  past: [PastPost],
-  state: State,
-  buyer: Text,
-  search: Search,
-) {
-  require is_whole_history(past, state, buyer, search.region)
-  require preview.preview(search.conditions, shown.conditions, past) == some(shown)
+proof fn holds_of_store(shown: Preview, past: [PastPost], state: State, buyer: Text, was: Search) {
+  require is_whole_history(past, state, buyer, was.region)
+  require preview.preview(was.conditions, shown.conditions, past) == some(shown)
 
-  claim if makes_sense(search.conditions) { is_fair_change(state, buyer, search, shown.conditions) }
-  claim lists_exactly(
-    shown.gained.map(post => post.id),
-    shown.lost.map(post => post.id),
-    state,
-    search,
-    shown.conditions,
-  )
+  claim if makes_sense(was.conditions) { is_truthful(shown.promise(), state, buyer, was) }
 }
 
 fn view(state: State, buyer: Buyer, shown: Preview) -> Suggestion {
-  claim result.gained.map(post => post.id) == shown.gained.map(post => post.id)
-  claim result.lost.map(post => post.id) == shown.lost.map(post => post.id)
-  claim result.changes == shown.changes and result.conditions == shown.conditions
-  claim result.id == shown.id()
+  claim result.makes(shown.promise())
 
   Suggestion {
     id: shown.id(),
@@ -161,7 +143,11 @@ data Advice is Json { health: Health, suggestions: List<Suggestion> }
 
 fn advice(state: State, buyer: Buyer, search: Search, now: Moment) -> Advice {
   claim if makes_sense(search.conditions) {
-    every offer in result.suggestions { is_truthful(offer, state, buyer.id(), search) }
+    every offer in result.suggestions {
+      any promise: Promise {
+        offer.makes(promise) and is_truthful(promise, state, buyer.id(), search)
+      }
+    }
   }
 
   past = past_posts(state, buyer, search, now)
@@ -198,19 +184,86 @@ fn accept(caller: SignedIn<Text>, request: Request, id: Str, suggestion: Str) ->
 
   database.write(request, caller, (state, tx) => {
     buyer = access.writing_buyer(state, tx)
-    var search = buyer.search(state, id)
-
-    // A post, a mark or another change may have come since the read.
-    after = proposed else fail out_of_date()
-    past = past_posts(state, buyer, search, tx.now)
-    shown = preview.preview(search.conditions, after, past) else fail out_of_date()
-    if shown.id() != suggestion { fail out_of_date() }
-
-    search.conditions = shown.conditions
-    state.searches.put(buyer.key(id), buyer.own(search))
-    delivered = delivery.catch_up(edit state, edit tx, id, search)
-    http.json_of(200, Acceptance { search: searches.view(id, search), delivered })
+    http.json_of(200, make_change(edit state, edit tx, buyer, id, suggestion, proposed))
   })
+}
+
+// Gives a search the conditions of the suggestion that has this id, or fails if it's out of date.
+fn make_change(
+  edit state: State,
+  edit tx: Tx,
+  buyer: Buyer,
+  id: Str,
+  suggestion: Str,
+  proposed: List<Condition>?,
+) -> Acceptance {
+  require buyer.id() == tx.user_id
+
+  // The search that's saved is the one in the reply, and only its conditions have changed.
+  claim if succeeds {
+    saved_search(old state, buyer.id(), id) is some(was)
+      and saved_search(state, buyer.id(), id)
+        == Search { ..was, conditions: result.search.conditions }
+      and state.searches.differs_only_at((old state).searches, buyer.key(id))
+  }
+
+  // Those conditions were promised under this id, and all of that promise is still true.
+  claim if succeeds
+      and saved_search(old state, buyer.id(), id) is some(was)
+      and makes_sense(was.conditions) {
+    any promise: Promise {
+      promise.id() == suggestion
+        and promise.conditions == result.search.conditions
+        and is_truthful(promise, old state, buyer.id(), was)
+    }
+  }
+
+  // The gained posts that weren't seen go to the buyer's inbox, and nothing else is delivered.
+  claim if succeeds
+      and saved_search(old state, buyer.id(), id) is some(was)
+      and owes_nothing(old state) {
+    every post: Text {
+      result.delivered.has(post)
+        == (is_gained(old state, post, was, result.search.conditions)
+          and not has_seen(old state, buyer.id(), post))
+    }
+  }
+
+  claim if succeeds {
+    result.delivered.all_distinct(post => post)
+      and adds_just(result.delivered, buyer.id(), old state, state)
+      and only_fills_inboxes(old state, state)
+  }
+
+  var search = buyer.search(state, id)
+  after = proposed else fail out_of_date()
+
+  // A post, a mark or another change may have come since the suggestion was found.
+  promise = still_promised(state, buyer, search, after, suggestion, tx.now) else fail out_of_date()
+  search.conditions = promise.conditions
+  state.searches.put(buyer.key(id), buyer.own(search))
+  delivered = delivery.catch_up(edit state, edit tx, id, search)
+  Acceptance { search: searches.view(id, search), delivered }
+}
+
+// Returns the promise that has this id, if changing a search to `after` would still keep it.
+fn still_promised(
+  state: State,
+  buyer: Buyer,
+  was: Search,
+  after: [Condition],
+  id: Str,
+  now: Moment,
+) -> Promise? {
+  claim if result is some(promise) and makes_sense(was.conditions) {
+    promise.id() == id and is_truthful(promise, state, buyer.id(), was)
+  }
+
+  past = past_posts(state, buyer, was, now)
+  shown = try preview.preview(was.conditions, after, past)
+  proof holds_of_store(shown, past, state, buyer.id(), was)
+  promise = shown.promise()
+  if promise.id() == id { promise } else { none }
 }
 
 fn out_of_date() -> error.Error {

@@ -84,22 +84,27 @@ fn matched_only_by(these: [Condition], others: [Condition], past: [PastPost]) ->
   past.filter(post => matches(these, post.facts) and not matches(others, post.facts))
 }
 
-data Promise is Json {
+// All that a suggestion tells the buyer will happen. Posts are given by their ids.
+pub data Promise {
   conditions: List<Condition>,
   changes: List<Change>,
   gained: List<Text>,
   lost: List<Text>,
 }
 
-// A hash of all that the buyer is promised. If a new post or another change makes their preview
-// untrue, its id changes, so they can't accept something that they weren't shown.
-pub fn Preview.id(self) -> Text {
-  promise = Promise {
+Promise is Json
+
+// If a new post or another change makes a preview untrue, its id changes, so the buyer can't accept
+// something that they weren't shown.
+pub fn Promise.id(self) -> Text { codec.hex(sha256.sha256(json.encode(self))[..16]) }
+
+pub fn Preview.promise(self) -> Promise {
+  Promise {
     conditions: @conditions,
     changes: @changes,
     gained: @gained.map(post => post.id),
     lost: @lost.map(post => post.id),
   }
-
-  codec.hex(sha256.sha256(json.encode(promise))[..16])
 }
+
+pub fn Preview.id(self) -> Text { @promise().id() }

@@ -41,3 +41,10 @@ test "a preview's id changes only when what it promises does" {
     expect later is not none and (later?.id() != id) == matters
   }
 }
+
+test "two changes that gain and lose the same posts have different ids" {
+  first = preview(search(), [wish(:min_acres(8)), must(:max_price(900))], past())
+  second = preview(search(), [wish(:min_acres(7)), must(:max_price(900))], past())
+  expect first?.gained == second?.gained and first?.lost == second?.lost
+  expect first?.id() != second?.id()
+}
