@@ -9,7 +9,7 @@ import ./core/changes { keeps_essentials }
 import ./core/conditions { Condition }
 import ./core/history { Mark }
 import ./core/land { Facts, parcel_key, ParcelNumber, Region }
-import ./stored { delivers_new_matches, owes_nothing }
+import ./stored { changes_searches_fairly, delivers_new_matches, owes_nothing, searches_make_sense }
 
 pub const admin_role = 1
 pub const weekly_near_misses = 3  // for one search
@@ -107,17 +107,20 @@ pub State is saved_state.Stored {
     State { roles, posts, searches, sightings, marks } = after
 
     set_by_admin = roles.all_changes(before.roles, (_, _, _) => tx.role >= admin_role)
-    tx.guard_rule("only an admin gives or takes a role", set_by_admin)
+    kept_set_by_admin = tx.keeps_rule("only an admin gives or takes a role", set_by_admin)
+    proved require kept_set_by_admin
 
     by_scout = posts.all_new_values(
       before.posts,
       post => post.scout,
       scout => scout == tx.user_id and before.roles_of(scout).scout,
     )
-    tx.guard_rule("only a scout posts, and in their own name", by_scout)
+    kept_by_scout = tx.keeps_rule("only a scout posts, and in their own name", by_scout)
+    proved require kept_by_scout
 
     // A mark is a verdict on a post's facts, so it would mean nothing if those could change.
-    tx.guard_rule("a post never changes", posts.all_old_rows(before.posts, _ => false))
+    kept_posts = tx.keeps_rule("a post never changes", posts.all_old_rows(before.posts, _ => false))
+    proved require kept_posts
 
     posts_fit = posts.all_new_values(
       before.posts,
@@ -133,7 +136,8 @@ pub State is saved_state.Stored {
 
     own_searches = searches.all_changes(before.searches, ((buyer, _), _, _) => buyer == tx.user_id)
       and searches.all_new_values(before.searches, row => row.owner, owner => owner == tx.user_id)
-    tx.guard_rule("only its buyer changes a search", own_searches)
+    kept_own_searches = tx.keeps_rule("only its buyer changes a search", own_searches)
+    proved require kept_own_searches
 
     tx.guard_rule(
       "searches are within their quota",
@@ -157,11 +161,13 @@ pub State is saved_state.Stored {
 
     tx.guard_rule("a post goes to the inbox only if it matches the buyer's search", only_matches)
 
-    own_marks = marks.all_changes(
-      before.marks,
-      (key, _, _) => key.0 == tx.user_id and sightings.has(key),
-    ) and marks.all_new_values(before.marks, row => row.owner, owner => owner == tx.user_id)
-    tx.guard_rule("only a buyer who was shown a post marks it", own_marks)
+    own_marks = marks.all_changes(before.marks, ((buyer, _), _, _) => buyer == tx.user_id)
+      and marks.all_new_values(before.marks, row => row.owner, owner => owner == tx.user_id)
+    kept_own_marks = tx.keeps_rule("only its buyer changes a mark", own_marks)
+    proved require kept_own_marks
+
+    was_shown = marks.all_changes(before.marks, (key, _, _) => sightings.has(key))
+    tx.guard_rule("only a buyer who was shown a post marks it", was_shown)
 
     safely_changed = searches.all_changes(before.searches, ((buyer, _), old_row, new_row) => {
       reader = private_rows.read_as(buyer)
@@ -175,6 +181,8 @@ pub State is saved_state.Stored {
 
     // These are proved of every route, and never run.
     if not tx.skips_proof {
+      proved require if searches_make_sense(before) { searches_make_sense(after) }
+      proved require if searches_make_sense(before) { changes_searches_fairly(before, after) }
       proved require if owes_nothing(before) { owes_nothing(after) }
       proved require if owes_nothing(before) { delivers_new_matches(before, after) }
     }

@@ -60,6 +60,23 @@ pub spec fn is_fair_change(state: State, buyer: Text, was: Search, after: [Condi
     }
 }
 
+pub spec fn searches_make_sense(state: State) -> Bool {
+  every key: (Text, Text) {
+    if saved_search(state, key.0, key.1) is some(search) { makes_sense(search.conditions) }
+  }
+}
+
+// Whether each search that outlasts a change is as it was, or has only had a fair change.
+pub spec fn changes_searches_fairly(before: State, after: State) -> Bool {
+  every key: (Text, Text) {
+    if saved_search(before, key.0, key.1) is some(was)
+        and saved_search(after, key.0, key.1) is some(now) {
+      now == was
+        or (now.region == was.region and is_fair_change(before, key.0, was, now.conditions))
+    }
+  }
+}
+
 // Whether a buyer has such a search, and it matches this post.
 pub spec fn is_match(state: State, buyer: Text, search: Text, post: Text) -> Bool {
   saved_search(state, buyer, search) is some(saved)
@@ -107,4 +124,7 @@ pub spec fn delivers_new_matches(before: State, after: State) -> Bool {
   }
 }
 
-pub proof fn new_server_owes_nothing() { claim owes_nothing(State {}) }
+// `State.rules` shows that every route keeps these true.
+pub proof fn hold_of_a_new_server() {
+  claim owes_nothing(State {}) and searches_make_sense(State {})
+}
