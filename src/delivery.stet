@@ -26,6 +26,8 @@ pub fn show_once(edit state: State, buyer: Str, post: Str, how: Sighting) -> ign
 // orders its sightings. If each took a new one, the gap before the scout's next id would tell them
 // how many searches had matched.
 pub fn deliver_post(edit state: State, id: Str, post: Post) {
+  proved require state.posts.row(id) == post
+
   claim only_fills_inboxes(old state, state)
   claim every key: (Text, Text) {
     if saved_search(state, key.0, key.1) is some(saved) and saved.matches(post) {
@@ -42,6 +44,8 @@ pub fn deliver_post(edit state: State, id: Str, post: Post) {
 // Delivers the past posts that a new or changed search matches, apart from those that its buyer has
 // seen. Returns the ids of the ones that it delivered.
 pub fn catch_up(edit state: State, edit tx: Tx, id: Str, search: Search) -> ignorable List<Text> {
+  proved require saved_search(state, tx.user_id, id) == search
+
   claim only_fills_inboxes(old state, state)
   claim every post: Text {
     result.has(post)

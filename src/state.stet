@@ -9,7 +9,10 @@ import ./core/changes { keeps_essentials }
 import ./core/conditions { Condition }
 import ./core/history { Mark }
 import ./core/land { Facts, parcel_key, ParcelNumber, Region }
-import ./stored { changes_searches_fairly, delivers_new_matches, owes_nothing, searches_make_sense }
+import ./stored {
+  changes_searches_fairly, delivers_new_matches, delivers_only_matches, owes_nothing,
+  searches_make_sense,
+}
 
 pub const admin_role = 1
 pub const weekly_near_misses = 3  // for one search
@@ -185,6 +188,7 @@ pub State is saved_state.Stored {
       proved require if searches_make_sense(before) { changes_searches_fairly(before, after) }
       proved require if owes_nothing(before) { owes_nothing(after) }
       proved require if owes_nothing(before) { delivers_new_matches(before, after) }
+      proved require delivers_only_matches(before, after)
     }
   }
 }

@@ -83,12 +83,28 @@ pub spec fn is_match(state: State, buyer: Text, search: Text, post: Text) -> Boo
     and fits(state, post, saved.region, saved.conditions)
 }
 
-// Whether every sighting is as it was, apart from new ones in inboxes.
+// Whether a post is in a buyer's inbox, for a search of theirs that matches it.
+spec fn is_delivered_match(state: State, buyer: Text, post: Text) -> Bool {
+  saved_sighting(state, buyer, post) is some(how)
+    and how.channel is :inbox
+    and is_match(state, buyer, how.search, post)
+}
+
+// Whether every sighting is as it was, apart from new matches in inboxes.
 pub spec fn only_fills_inboxes(before: State, after: State) -> Bool {
   every key: (Text, Text) {
     after.sightings.row(key) == before.sightings.row(key)
-      or (not has_seen(before, key.0, key.1)
-        and saved_sighting(after, key.0, key.1)?.channel == :inbox)
+      or (not has_seen(before, key.0, key.1) and is_delivered_match(after, key.0, key.1))
+  }
+}
+
+// Whether all that a change puts in an inbox matches one of that buyer's searches.
+pub spec fn delivers_only_matches(before: State, after: State) -> Bool {
+  every key: (Text, Text) {
+    if saved_sighting(after, key.0, key.1)?.channel == :inbox
+        and not has_seen(before, key.0, key.1) {
+      is_delivered_match(after, key.0, key.1)
+    }
   }
 }
 
