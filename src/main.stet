@@ -13,6 +13,7 @@ import server/saved_state
 import ./access
 import ./accounts
 import ./posts
+import ./privacy
 import ./searches
 import ./inbox
 import ./near_misses

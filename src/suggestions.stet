@@ -48,10 +48,10 @@ spec fn is_as_stored(past: PastPost, state: State, buyer: Text, region: Text) ->
 }
 
 // Returns every post in a search's region, oldest first, with what the buyer has made of it.
-fn past_posts(state: State, buyer: Buyer, search: Search, now: Moment) -> List<PastPost> {
+pub fn past_posts(state: State, buyer: Buyer, search: Search, now: Moment) -> List<PastPost> {
   claim is_whole_history(result, state, buyer.id(), search.region)
 
-  saved = state.searches.all().under(buyer.id()).map(row => buyer.open(row.value()))
+  saved = state.searches.all().under(buyer.id()).values().map(row => buyer.open(row))
   ids = state.posts.all_with_key(it => it.region, search.region).keys()
   prove every id in ids { state.posts.row(id)?.region == search.region }
   ids.map(id => past_post(state, buyer, saved, id, now))
