@@ -402,7 +402,7 @@ test "a scout can't tell whether a post matched a search" {
   })
 }
 
-test "a month of posts, marks and accepted changes agrees with a plain model" {
+test "years of two buyers' searches, marks and accepted changes agree with a plain model" {
   set_time_limit(5m)
   seed = u64(each(0..20))
   with_server(() => { expect model.play(seed) > 0 })

@@ -1,9 +1,9 @@
-// Plays random weeks against the server, and checks each reply against a plain model that's written
+// Plays random years against the server, and checks each reply against a plain model that's written
 // from the spec and calls none of the server's code. Values are few, so that ties are common.
 import json { Json }
 import random { Rng }
-import server/scenarios { day, TestClient, wait }
-import ./scene { hire_buyer, hire_scout, Lot, mark, post, save_search }
+import server/scenarios { hour, TestClient, wait }
+import ./scene { hire_buyer, hire_scout, log_in, Lot, mark, post }
 
 type Need =
   | min_acres(F64)
@@ -14,7 +14,9 @@ type Need =
   | utility(Text)
 
 data Term is Json { requires: Need, essential: Bool }
-data Item is Json { id: Text }
+data Search is Json { name: Text, region: Text, conditions: List<Term> }
+data Searches is Json { items: List<Search> }
+data Item is Json { id: Text, mark: Text? }
 data Items is Json { items: List<Item> }
 data Offer { id: Text, conditions: List<Term>, gained: List<Item>, lost: List<Item> }
 data Offers is Json { suggestions: List<Offer> }
@@ -32,14 +34,24 @@ fn meets(lot: Lot, need: Need) -> Bool {
   }
 }
 
-fn fits(lot: Lot, terms: [Term]) -> Bool {
-  lot.region == "north" and terms.all(term => meets(lot, term.requires))
+fn Search.fits(self, lot: Lot) -> Bool {
+  lot.region == @region and @conditions.all(term => meets(lot, term.requires))
 }
 
+fn Search.essentials(self) -> Search {
+  Search { ..self, conditions: @conditions.filter(term => term.essential) }
+}
+
+fn random_region(edit rng: Rng) -> Text {
+  if rng.below(8) == 0 { "south" } else { "north" }
+}
+
+// A parcel's number is spelled in two ways, as in "A-7" and "a7".
 fn random_lot(edit rng: Rng) -> Lot {
+  prefix = if rng.below(2) == 0 { "A-" } else { "a" }
   Lot {
-    parcel: "{rng.below(30)}",
-    region: if rng.below(8) == 0 { "south" } else { "north" },
+    parcel: "{prefix}{rng.below(30)}",
+    region: random_region(edit rng),
     acres: F64(4 + rng.below(5)),
     price: 4 + rng.below(5),
     zoning: zonings[rng.below(3)],
@@ -47,116 +59,152 @@ fn random_lot(edit rng: Rng) -> Lot {
   }
 }
 
-type Model {
-  scout: TestClient,
-  buyer: TestClient,
-  rng: Rng,
-  lots: Map<Text, Lot> = Map(),
-  searches: Map<Text, List<Term>> = Map(),  // by path
-  is_useful: Map<Text, Bool> = Map(),
+fn is_same_parcel(one: Lot, other: Lot) -> Bool {
+  one.region == other.region and one.parcel.replace("A-", "a") == other.parcel.replace("A-", "a")
+}
+
+// What all buyers share. Its maps are by post, oldest first.
+type Market { lots: Map<Text, Lot> = Map() }
+
+fn Market.fitting_only(self, this: Search, other: Search) -> List<Text> {
+  @lots.keys().filter(id => this.fits(@lots[id]) and not other.fits(@lots[id]))
+}
+
+// What one buyer should have, which depends on nothing that another does.
+type Buyer {
+  name: Text,
+  client: TestClient,
+  searches: Map<Text, Search> = Map(),  // by path, oldest first
+  marks: Map<Text, Text> = Map(),
   inbox: List<Text> = [],
   seen: List<Text> = [],
   accepted: Int = 0,
 }
 
-fn Model.add_search(edit self) {
+fn Buyer.add_search(edit self, edit rng: Rng) {
   needs: List<Need> = [:min_acres(6.0), :max_price(7), :zoning(zonings[..2]), :utility("water")]
-  var terms = List<Term>()
+  var conditions = List<Term>()
   for requires in needs {
-    if @rng.below(4) > 0 { terms.push(Term { requires, essential: @rng.below(3) == 0 }) }
+    if rng.below(4) > 0 {
+      conditions.push(Term { requires, essential: rng.below(3) == 0 })
+    }
   }
 
-  @searches[save_search(@buyer, json.encode(terms))] = terms
+  search = Search { name: @name, region: random_region(edit rng), conditions }
+  @searches["/searches/{@client.post("/searches", json.encode(search)).text_at("id")}"] = search
 }
 
-fn Model.add_post(edit self) {
-  lot = random_lot(edit @rng)
-  @lots[post(@scout, lot)] = lot
+fn Buyer.delete_search(edit self, path: Str) {
+  expect @client.delete(path).status() == 204
+  @searches.retain((other, _) => other != path)
 }
 
-fn Model.mark_one(edit self) {
-  id = @rng.choice(@seen) else return
-  is_useful = @rng.below(2) == 0
-  mark(@buyer, id, if is_useful { "useful" } else { "not_useful" })
-  @is_useful[id] = is_useful
+fn Buyer.mark_one(edit self, edit rng: Rng) {
+  id = rng.choice(@seen) else return
+  verdict = if rng.below(2) == 0 { "useful" } else { "not_useful" }
+  mark(@client, id, verdict)
+  @marks[id] = verdict
 }
 
-fn Model.draw_next_week(edit self, search: Str) {
-  wait(day * 7)
-  for item in json.decode<Items>(@buyer.post("{search}/near-misses", "").body).items {
-    lot = @lots[item.id]
-    unmet = @searches[search].filter(term => not meets(lot, term.requires))
-    expect lot.region == "north" and 1 <= unmet.size <= 2 and unmet.all(term => not term.essential)
-    expect not @seen.has(item.id)
+fn Buyer.clear_one(edit self, edit rng: Rng) {
+  id = rng.choice(@seen) else return
+  expect @client.delete("/marks/{id}").status() == if @marks.has(id) { 204 } else { 404 }
+  _ = @marks.swap_remove(id)
+}
+
+fn Buyer.draw(edit self, market: Market, path: Str) {
+  for item in json.decode<Items>(@client.post("{path}/near-misses", "").body).items {
+    (search, lot) = (@searches[path], market.lots[item.id])
+    unmet = search.conditions.filter(term => not meets(lot, term.requires))
+    expect lot.region == search.region and 1 <= unmet.size <= 2
+    expect unmet.all(term => not term.essential) and not @seen.has(item.id)
     @seen.push(item.id)
   }
 }
 
-fn Model.fitting_only(self, these: [Term], others: [Term]) -> List<Text> {
-  @lots.keys().filter(id => fits(@lots[id], these) and not fits(@lots[id], others))
-}
+fn Buyer.check_offer(self, market: Market, before: Search, offer: Offer, edit rng: Rng) {
+  after = Search { ..before, conditions: offer.conditions }
+  expect offer.gained.map(item => item.id) == market.fitting_only(after, before)
+  expect offer.lost.map(item => item.id) == market.fitting_only(before, after)
+  expect (offer.gained + offer.lost).all(item => item.mark == @marks.get(item.id))
+  expect before.conditions.count(term => not after.conditions.has(term)) <= 2
+  expect after.conditions.count(term => not before.conditions.has(term)) <= 2
 
-fn Model.check_offer(edit self, before: [Term], offer: Offer) {
-  after = offer.conditions
-  expect offer.gained.map(item => item.id) == @fitting_only(after, before)
-  expect offer.lost.map(item => item.id) == @fitting_only(before, after)
-  expect before.count(term => not after.has(term)) <= 2
-  expect after.count(term => not before.has(term)) <= 2
-
-  for id, is_useful in @is_useful {
-    if is_useful and @lots[id].region == "north" {
-      expect offer.lost.all(item => @lots[item.id].parcel != @lots[id].parcel)
+  for id, verdict in @marks {
+    if verdict == "useful" {
+      expect offer.lost.all(item => not is_same_parcel(market.lots[item.id], market.lots[id]))
     }
   }
 
   for _ in 0..100 {
-    lot = random_lot(edit @rng)
-    if fits(lot, after.filter(term => term.essential)) {
-      expect fits(lot, before.filter(term => term.essential))
-    }
+    lot = Lot { ..random_lot(edit rng), region: before.region }
+    if after.essentials().fits(lot) { expect before.essentials().fits(lot) }
   }
 }
 
-fn Model.accept_one(edit self, search: Str) {
-  offers = json.decode<Offers>(@buyer.get("{search}/suggestions").body).suggestions
-  for offer in offers { @check_offer(@searches[search], offer) }
+fn Buyer.accept_one(edit self, market: Market, path: Str, edit rng: Rng) {
+  offers = json.decode<Offers>(@client.get("{path}/suggestions").body).suggestions
+  for offer in offers { @check_offer(market, @searches[path], offer, edit rng) }
 
-  chosen = @rng.choice(offers) else return
-  expect @buyer.post("{search}/suggestions/{chosen.id}/accept", "").status() == 200
-  @searches[search] = chosen.conditions
+  chosen = rng.choice(offers) else return
+  expect @client.post("{path}/suggestions/{chosen.id}/accept", "").status() == 200
+  @searches[path].conditions = chosen.conditions
   @accepted += 1
 }
 
-// The inbox has just the posts that matched a search before they were seen, each once.
-fn Model.check_inbox(edit self) {
-  for id in @lots.keys() {
-    if not @seen.has(id) and @searches.any((_, terms) => fits(@lots[id], terms)) {
+// The inbox has just the posts that matched a search before they were seen, each once. A search
+// is as it was saved, apart from the suggestions that were accepted.
+fn Buyer.check_lists(edit self, market: Market) {
+  for id, lot in market.lots {
+    if not @seen.has(id) and @searches.any((_, search) => search.fits(lot)) {
       @seen.push(id)
       @inbox.insert(0, id)
     }
   }
 
-  listed = json.decode<Items>(@buyer.get("/inbox?limit=200").body)
-  expect listed.items.map(item => item.id) == @inbox
+  expect json.decode<Items>(@client.get("/inbox?limit=200").body).items
+    == @inbox.map(id => Item { id, mark: @marks.get(id) })
+  expect json.decode<Searches>(@client.get("/searches").body).items == @searches.values()
+}
+
+fn Buyer.pick_search(self, edit rng: Rng) -> Text { @searches.keys()[rng.below(@searches.size)] }
+
+fn Buyer.act(edit self, market: Market, edit rng: Rng) {
+  path = @pick_search(edit rng)
+  match rng.below(24) {
+    0..=13 => @mark_one(edit rng)
+    14..=16 => @clear_one(edit rng)
+    17..=21 => @accept_one(market, path, edit rng)
+    else => if @searches.size == 1 { @add_search(edit rng) } else { @delete_search(path) }
+  }
 }
 
 // Returns how many suggestions were accepted.
 pub fn play(seed: u64) -> Int {
-  var model = Model { scout: hire_scout("sam"), buyer: hire_buyer("ann"), rng: random.new(seed) }
-  for week in 0..4 {
-    if week % 2 == 0 { model.add_search() }
-    paths = model.searches.keys()
-    model.draw_next_week(paths[model.rng.below(paths.size)])
-    for _ in 0..25 {
-      match model.rng.below(7) {
-        0..=2 => model.add_post()
-        3..=5 => model.mark_one()
-        else => model.accept_one(paths[model.rng.below(paths.size)])
+  var rng = random.new(seed), market = Market {}, scout = hire_scout("sam")
+  var buyers = ["ann", "bo"].map(name => Buyer { name, client: hire_buyer(name) })
+  for edit buyer in buyers { buyer.add_search(edit rng) }
+
+  for _ in 0..6 {
+    // Half of the pauses are of over a year, which outlasts a session.
+    wait(hour * if rng.below(2) == 0 { 175 } else { 10_000 })
+    scout = log_in("sam")
+    for edit buyer in buyers {
+      buyer.client = log_in(buyer.name)
+      buyer.draw(market, buyer.pick_search(edit rng))
+    }
+
+    for _ in 0..30 {
+      if rng.below(3) == 0 {
+        lot = random_lot(edit rng)
+        market.lots[post(scout, lot)] = lot
+      } else {
+        buyers[rng.below(2)].act(market, edit rng)
       }
 
-      model.check_inbox()
+      for edit buyer in buyers { buyer.check_lists(market) }
     }
   }
 
-  model.accepted
+  buyers.sum(buyer => buyer.accepted)
 }
