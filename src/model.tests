@@ -18,8 +18,30 @@ data Search is Json { name: Text, region: Text, conditions: List<Term> }
 data Searches is Json { items: List<Search> }
 data Item is Json { id: Text, mark: Text? }
 data Items is Json { items: List<Item> }
-data Offer { id: Text, conditions: List<Term>, gained: List<Item>, lost: List<Item> }
-data Offers is Json { suggestions: List<Offer> }
+data Listed { id: Text, parcel: Text, acres: F64, price: Int, mark: Text?, seen: Bool }
+data Change { from: Term?, to: Term? }
+
+data Offer {
+  id: Text,
+  changes: List<Change>,
+  conditions: List<Term>,
+  gained: List<Listed>,
+  lost: List<Listed>,
+}
+
+data Health {
+  too_quiet: Bool,
+  too_noisy: Bool,
+  recent_matches: Int,
+  useful: Int,
+  not_useful: Int,
+  wanted_but_missed: Int,
+}
+
+data Advice is Json { health: Health, suggestions: List<Offer> }
+data Acceptance is Json { search: Search, delivered: List<Text> }
+
+const week = 168  // hours
 
 const zonings: List<Text> = ["residential", "mixed_use", "industrial"]
 
@@ -40,6 +62,33 @@ fn Search.fits(self, lot: Lot) -> Bool {
 
 fn Search.essentials(self) -> Search {
   Search { ..self, conditions: @conditions.filter(term => term.essential) }
+}
+
+// How far a lot is from a need that it misses, in hundredths of a percent.
+fn shortfall(lot: Lot, need: Need) -> Int {
+  (limit, actual) = match need {
+    :min_acres(acres) | :max_acres(acres) => (hundredths(acres), hundredths(lot.acres))
+    :min_price(price) | :max_price(price) => (price, lot.price)
+    :zoning(_) | :utility(_) => return 2_500
+  }
+
+  (10_000 * (limit - actual).abs()).ceil_div(limit)
+}
+
+fn hundredths(acres: F64) -> Int {
+  (acres * 100.0).round().to_int() else panic("lots are small")
+}
+
+// Returns none unless the lot is a near miss.
+fn Search.distance(self, lot: Lot) -> Int? {
+  gaps = @conditions
+    .filter(term => not meets(lot, term.requires))
+    .map(term => shortfall(lot, term.requires))
+  if @essentials().fits(lot) and 1 <= gaps.size <= 2 and gaps.all(gap => gap <= 5_000) {
+    gaps.sum()
+  } else {
+    none
+  }
 }
 
 fn random_region(edit rng: Rng) -> Text {
@@ -64,7 +113,13 @@ fn is_same_parcel(one: Lot, other: Lot) -> Bool {
 }
 
 // What all buyers share. Its maps are by post, oldest first.
-type Market { lots: Map<Text, Lot> = Map() }
+type Market {
+  lots: Map<Text, Lot> = Map(),
+  posted_at: Map<Text, Int> = Map(),
+  now: Int = 9,  // in hours, from the start of the scene's first Monday
+}
+
+fn Market.age(self, id: Str) -> Int { @now - @posted_at[id] }
 
 fn Market.fitting_only(self, this: Search, other: Search) -> List<Text> {
   @lots.keys().filter(id => this.fits(@lots[id]) and not other.fits(@lots[id]))
@@ -78,6 +133,9 @@ type Buyer {
   marks: Map<Text, Text> = Map(),
   inbox: List<Text> = [],
   seen: List<Text> = [],
+  near_misses: List<Text> = [],
+  drawn: Map<(Text, Int), List<Text>> = Map(),  // by path and week
+  put_off: Map<Text, Offer> = Map(),            // a suggestion that was seen earlier, by path
   accepted: Int = 0,
 }
 
@@ -113,22 +171,65 @@ fn Buyer.clear_one(edit self, edit rng: Rng) {
 }
 
 fn Buyer.draw(edit self, market: Market, path: Str) {
-  for item in json.decode<Items>(@client.post("{path}/near-misses", "").body).items {
-    (search, lot) = (@searches[path], market.lots[item.id])
-    unmet = search.conditions.filter(term => not meets(lot, term.requires))
-    expect lot.region == search.region and 1 <= unmet.size <= 2
-    expect unmet.all(term => not term.essential) and not @seen.has(item.id)
-    @seen.push(item.id)
+  search = @searches[path]
+  near = market.lots.keys()
+    .reversed()
+    .filter(id => not @seen.has(id) and search.distance(market.lots[id]) is not none)
+    .sorted_by(id => (market.age(id) > week, search.distance(market.lots[id]) else 0))
+
+  edit this_week = @drawn.get_or_insert((path, market.now / week), [])
+  for id in near.first_items(3 - this_week.size) {
+    this_week.push(id)
+    @seen.push(id)
+    @near_misses.insert(0, id)
   }
+
+  expect json.decode<Items>(@client.post("{path}/near-misses", "").body).items.map(item => item.id)
+    == this_week
+}
+
+fn Buyer.health(self, market: Market, search: Search) -> Health {
+  matching = market.lots.keys().filter(id => search.fits(market.lots[id]))
+  recent_matches = matching.count(id => market.age(id) <= 4 * week)
+  useful = matching.count(id => @marks.get(id) == "useful")
+  not_useful = matching.count(id => @marks.get(id) == "not_useful")
+  wanted_but_missed = market.lots.count((id, lot) => {
+    @marks.get(id) == "useful"
+      and search.essentials().fits(lot)
+      and not @searches.any((_, other) => other.fits(lot))
+  })
+
+  Health {
+    too_quiet: recent_matches < 4 or wanted_but_missed > 0,
+    too_noisy: 3 * not_useful > useful,
+    recent_matches,
+    useful,
+    not_useful,
+    wanted_but_missed,
+  }
+}
+
+fn Buyer.listed(self, market: Market, ids: [Text]) -> List<Listed> {
+  ids.map(id => {
+    Lot { parcel, acres, price, .. } = market.lots[id]
+    Listed { id, parcel, acres, price, mark: @marks.get(id), seen: @seen.has(id) }
+  })
+}
+
+fn is_reordered(these: [Term], others: [Term]) -> Bool {
+  these.size == others.size and others.all(term => these.has(term))
 }
 
 fn Buyer.check_offer(self, market: Market, before: Search, offer: Offer, edit rng: Rng) {
   after = Search { ..before, conditions: offer.conditions }
-  expect offer.gained.map(item => item.id) == market.fitting_only(after, before)
-  expect offer.lost.map(item => item.id) == market.fitting_only(before, after)
-  expect (offer.gained + offer.lost).all(item => item.mark == @marks.get(item.id))
-  expect before.conditions.count(term => not after.conditions.has(term)) <= 2
-  expect after.conditions.count(term => not before.conditions.has(term)) <= 2
+  expect offer.gained == @listed(market, market.fitting_only(after, before))
+  expect offer.lost == @listed(market, market.fitting_only(before, after))
+
+  dropped = before.conditions.filter(term => not after.conditions.has(term))
+  added = after.conditions.filter(term => not before.conditions.has(term))
+  expect 1 <= offer.changes.size <= 2
+  expect is_reordered(offer.changes.filter_map(change => change.from), dropped)
+  expect is_reordered(offer.changes.filter_map(change => change.to), added)
 
   for id, verdict in @marks {
     if verdict == "useful" {
@@ -142,14 +243,40 @@ fn Buyer.check_offer(self, market: Market, before: Search, offer: Offer, edit rn
   }
 }
 
-fn Buyer.accept_one(edit self, market: Market, path: Str, edit rng: Rng) {
-  offers = json.decode<Offers>(@client.get("{path}/suggestions").body).suggestions
-  for offer in offers { @check_offer(market, @searches[path], offer, edit rng) }
+fn Buyer.offers(self, market: Market, path: Str, edit rng: Rng) -> List<Offer> {
+  advice = json.decode<Advice>(@client.get("{path}/suggestions").body)
+  expect advice.health == @health(market, @searches[path])
+  for offer in advice.suggestions { @check_offer(market, @searches[path], offer, edit rng) }
+  advice.suggestions
+}
+
+fn Buyer.accept(edit self, path: Str, offer: Offer) {
+  reply = @client.post("{path}/suggestions/{offer.id}/accept", "")
+  expect reply.status() == 200
+  @searches[path].conditions = offer.conditions
+  delivered = offer.gained.map(item => item.id).filter(id => not @seen.has(id))
+  expect json.decode<Acceptance>(reply.body) == Acceptance { search: @searches[path], delivered }
+  @accepted += 1
+}
+
+fn Offer.promise(self) -> (List<Term>, List<Change>, List<Text>, List<Text>) {
+  (@conditions, @changes, @gained.map(item => item.id), @lost.map(item => item.id))
+}
+
+// Accepts a suggestion, or puts it off until the next look, when it may be out of date.
+fn Buyer.consider(edit self, market: Market, path: Str, edit rng: Rng) {
+  offers = @offers(market, path, edit rng)
+  if @put_off.swap_remove(path) is some(earlier) {
+    if offers.first_where(offer => offer.id == earlier.id) is some(same) {
+      expect same.promise() == earlier.promise()
+      return @accept(path, same)
+    }
+
+    expect @client.post("{path}/suggestions/{earlier.id}/accept", "").status() == 409
+  }
 
   chosen = rng.choice(offers) else return
-  expect @client.post("{path}/suggestions/{chosen.id}/accept", "").status() == 200
-  @searches[path].conditions = chosen.conditions
-  @accepted += 1
+  if rng.below(3) == 0 { @put_off[path] = chosen } else { @accept(path, chosen) }
 }
 
 // The inbox has just the posts that matched a search before they were seen, each once. A search
@@ -164,6 +291,8 @@ fn Buyer.check_lists(edit self, market: Market) {
 
   expect json.decode<Items>(@client.get("/inbox?limit=200").body).items
     == @inbox.map(id => Item { id, mark: @marks.get(id) })
+  expect json.decode<Items>(@client.get("/near-misses?limit=200").body).items
+    == @near_misses.map(id => Item { id, mark: @marks.get(id) })
   expect json.decode<Searches>(@client.get("/searches").body).items == @searches.values()
 }
 
@@ -172,12 +301,17 @@ fn Buyer.pick_search(self, edit rng: Rng) -> Text { @searches.keys()[rng.below(@
 fn Buyer.act(edit self, market: Market, edit rng: Rng) {
   path = @pick_search(edit rng)
   match rng.below(24) {
-    0..=13 => @mark_one(edit rng)
-    14..=16 => @clear_one(edit rng)
-    17..=21 => @accept_one(market, path, edit rng)
+    0..=10 => @mark_one(edit rng)
+    11..=12 => @clear_one(edit rng)
+    13..=15 => @draw(market, path)
+    16..=21 => @consider(market, path, edit rng)
     else => if @searches.size == 1 { @add_search(edit rng) } else { @delete_search(path) }
   }
 }
+
+// In hours. They're multiples of 25, so that no post is exactly one or four weeks old, when the
+// time that requests take would matter.
+const pauses: List<Int> = [25, 75, 150, 175, 500, 10_000]
 
 // Returns how many suggestions were accepted.
 pub fn play(seed: u64) -> Int {
@@ -185,19 +319,21 @@ pub fn play(seed: u64) -> Int {
   var buyers = ["ann", "bo"].map(name => Buyer { name, client: hire_buyer(name) })
   for edit buyer in buyers { buyer.add_search(edit rng) }
 
-  for _ in 0..6 {
-    // Half of the pauses are of over a year, which outlasts a session.
-    wait(hour * if rng.below(2) == 0 { 175 } else { 10_000 })
-    scout = log_in("sam")
-    for edit buyer in buyers {
-      buyer.client = log_in(buyer.name)
-      buyer.draw(market, buyer.pick_search(edit rng))
-    }
+  for _ in 0..10 {
+    pause = pauses[rng.below(pauses.size)]
+    wait(hour * pause)
+    market.now += pause
 
-    for _ in 0..30 {
+    // A session lasts 30 days.
+    scout = log_in("sam")
+    for edit buyer in buyers { buyer.client = log_in(buyer.name) }
+
+    for _ in 0..25 {
       if rng.below(3) == 0 {
         lot = random_lot(edit rng)
-        market.lots[post(scout, lot)] = lot
+        id = post(scout, lot)
+        market.lots[id] = lot
+        market.posted_at[id] = market.now
       } else {
         buyers[rng.below(2)].act(market, edit rng)
       }
