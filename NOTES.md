@@ -8,6 +8,7 @@ The spec leaves these open. Each has the answer that the program gives today.
 - **May an essential condition be tightened?** Yes, and it stays essential at its new value.
 - **What makes a buyer regional?** Each search names one region, which no suggestion changes. Any buyer may search any region.
 - **Who says who is a scout or a buyer?** An admin. One server is one homebuilder.
+- **Is it private that some buyer is at work?** Not entirely. Ids that are made in the same millisecond count upward, so a gap between two can show that someone saved a search, accepted a change or drew some near misses just then. It doesn't show who, or what they search for, or whether a post matched.
 
 ## Rules that must always hold
 1. A suggestion lists exactly the past posts that it would add and remove, and what I accept is what I was shown.
@@ -26,7 +27,7 @@ The spec leaves these open. Each has the answer that the program gives today.
 - A search changes only by an accepted suggestion. To rewrite one, the buyer saves another and deletes the first.
 - Marks, and what has been seen, belong to the buyer. They hold for all of that buyer's searches, and outlast them.
 - A post stays in the inbox even if a change stops it from matching.
-- A near miss is an unseen post that's within 50% of each limit that it misses. Posts of the last seven days come first, then the nearest, then the newest. The wrong zoning or a missing utility counts as 25% off.
+- A near miss is an unseen post that's within 50% of each limit that it misses. Posts of the last seven days come first, then the nearest, then the newest. The wrong zoning or a missing utility counts as 25% off, and each other gap is rounded up to a hundredth of a percent.
 - A week starts on Monday, in UTC. Near misses are drawn when the buyer asks, and a week's unused ones don't carry over.
 - A post is *wanted* if it's marked useful and none of the buyer's searches matches it, and *unwanted* if it's marked not useful.
 - A search is too quiet if it matches under four posts of the last four weeks, or misses a wanted post that meets its essentials. It's too noisy if over a quarter of its marked matches are unwanted.

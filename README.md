@@ -55,27 +55,45 @@ A condition `requires` one of `min_acres`, `max_acres`, `min_price`, `max_price`
 
 ## What's proved, and what isn't
 
-Every suggestion goes through one function, in src/core/preview.stet, when it's shown and again when it's accepted. That function checks the change on every call, and refuses an unsafe one.
+Every suggestion goes through one function, in src/core/preview.stet, when it's shown and again when it's accepted. That function checks the change on every call, and refuses an unsafe one. The code that looks for changes isn't proved, and its request fails if it proposes one that's refused.
 
-**Proved**
-- Of the past posts that it's given, a suggestion lists exactly those that start matching and those that stop.
-- A change that passes the check admits no parcel that an essential condition ruled out, even one that's yet to be posted, and even after further changes.
-- A change that passes the check drops none of the given posts of a parcel that's marked useful.
-- No route replaces or removes the record that a buyer was shown a post. To deliver a post is to add that record, so accepting a change can't deliver a seen post again.
+**Proved of every route,** including any that's added later (src/state.stet and src/stored.stet)
+- A post that matches one of a buyer's searches is put in their inbox by the same write that makes it match, unless they've already seen it. Nothing else is put there.
+- The record that a buyer was shown a post is never replaced or removed. To deliver a post is to add that record, so none is delivered twice.
+- A saved search keeps its region, and only one or two of its conditions change at a time. No essential one is loosened, even for a parcel that's yet to be posted, and no post of a parcel that its buyer marked useful stops matching.
+- Only its buyer changes a search or a mark, only an admin sets roles, only a scout posts, and a post never changes.
+
+**Proved of suggestions** (src/suggestions.stet and src/core/)
+- Of all the region's stored posts, however old, a suggestion lists exactly those that start matching and those that stop, each once.
+- It names one or two changes, and they're all that differs between the old conditions and the new. It loosens no essential, and drops no post of a parcel that this buyer marked useful.
+- The check refuses nothing else. Any change to one or two conditions passes if it keeps those rules, has one condition of each kind, and puts no minimum above its maximum.
+- A suggestion's id is a hash of its conditions, changes and lists. Accepting it saves conditions that have the same hash, with lists that are exact at that moment, and those conditions are the ones in the reply.
+- Accepting delivers exactly the gained posts that the buyer hadn't seen, and nothing to anyone else.
 - A post that's rated as a near miss fails one or two conditions, and no essential one.
-- A buyer's searches, inbox and marks are opened only for that buyer, apart from two functions that match new posts and check each write.
 
-The proofs take the store's word for what it does.
+**Proved of privacy** (src/main.stet and src/privacy.stet)
+- A buyer's searches, inbox and marks are opened only for that buyer, apart from two functions that match new posts and check each write.
+- Looking up a search gives the same answer or refusal whatever other buyers have saved. The history that suggestions and health are worked out from doesn't depend on other buyers' marks.
+
+**Where the proofs stop**
+- They take the store's word for what it does, and assume that two different suggestions never share a hash.
+- They're about data that only these routes have written, starting from a new server. Nothing checks data from elsewhere for undelivered matches, or for conditions that repeat or contradict each other.
+- They share with the code its meaning of a condition, its kinds of condition, and its test of which parcel numbers are the same.
+- They cover requests that get as far as an answer, and end at the value that's written out as JSON. In a suggestion's lists, they cover the posts' ids.
 
 **Checked at run time**
-- A suggestion changes one or two conditions.
-- Whatever route makes a write, nothing is saved if it loosens an essential condition, changes a search so that any post of a useful parcel stops matching, puts a post that doesn't match in an inbox, or edits someone else's search or mark.
+- Whatever route makes a write, nothing is saved if it loosens an essential condition, changes a search so that any post of a useful parcel stops matching, puts a post that doesn't match in an inbox, or breaks the proved rules on who may write what.
+- Only checked, and not proved: the quotas, that a marked post was shown to its buyer, and that a post shown as a near miss doesn't match.
 
 **Only tested**
 - What each condition means, and which parcel numbers are the same.
-- Gathering a search's past posts and marks from the store, listing the inbox, and writing each reply.
-- That every matching post is delivered, and that what's accepted is what was shown, through races, crashes and disk faults. Random months of use are also compared with a plain model.
+- That each handler passes on the right caller and inputs, listing the inbox, and writing each reply.
+- That a search changes only when its buyer accepts a suggestion, and that a suggestion which is still on offer can be accepted.
+- Delivery and acceptance through races, crashes and disk faults.
 - That helpful suggestions are found at all, which is compared with brute force on small cases.
 - A search's health, and which near misses are picked each week.
+- That no other reply gives away what a buyer searches for, sees or marks. How long a reply takes isn't tested, and NOTES.md says what ids can show.
+
+src/model.tests plays random histories against a plain model. Two buyers save and delete searches, set and clear marks, and accept or put off suggestions, with pauses from a day to over a year. It compares their inboxes, searches, near misses, health and acceptances, and checks each suggestion's lists.
 
 slow/largest.sh runs the built server with a full region of 50,000 posts, all marked. On four cores, its largest set of suggestions took 3 s and was 59 MB, and its largest acceptance took 2 s.
