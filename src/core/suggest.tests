@@ -69,6 +69,19 @@ test "nothing is suggested without a reason, or a way to tell the posts apart" {
   expect proposed([], List.filled(3, posted("good", lot(), :useful)) + [dud]) == []
 }
 
+// Half a year of near misses that the buyer turned down. They have no sewer, so no change to the
+// price alone could admit them.
+fn turned_down() -> List<PastPost> {
+  List.filled_by(78, i => posted("{i}", lot(price: 100 + 10 * i, utilities: []), :not_useful))
+}
+
+test "near misses that were turned down don't hide a price limit, or push it too far" {
+  search = [wish(:utility(:sewer))]
+  past = [posted("fine", lot(price: 521)), posted("dud", lot(price: 525), :not_useful)]
+  cheap = each(List<PastPost>(), [posted("cheap", lot(price: 50))])
+  expect proposed(search, turned_down() + past + cheap) == [search + [wish(:max_price(524))]]
+}
+
 test "no history makes the search for changes panic" (
   search: List<Condition>,
   past: List<PastPost>,
