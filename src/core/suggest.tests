@@ -1,6 +1,6 @@
 import random
 import ./history { Mark }
-import ./land { Hundredths }
+import ./land { Facts, Hundredths }
 import ./samples { ids, lot, must, posted, wish }
 
 fn proposed(search: [Condition], past: [PastPost]) -> List<List<Condition>> {
@@ -136,4 +136,45 @@ test "the best suggestion mends as many mistakes as the best of all small change
 
   best = proposed(search, past).first() else copy search[..]
   expect mistakes(best, past) == fewest
+}
+
+// A lot that's this close to 2.00 acres and $300.
+fn lot_within(edit rng: random.Rng, reach: Int) -> Facts {
+  acres = Hundredths.units(200 - reach + rng.below(2 * reach))
+  lot(acres: acres, price: 300 - reach + rng.below(2 * reach))
+}
+
+// Marked posts at many sizes and prices, all without water. Each is unwanted twice over, so it's
+// never worth admitting.
+fn dry_crowd(edit rng: random.Rng) -> List<PastPost> {
+  var crowd = List<PastPost>()
+  for i in 0..300 {
+    facts = Facts { ..lot_within(edit rng, 150), utilities: [] }
+    for mark in [Mark.useful, :not_useful, :not_useful] {
+      crowd.push(posted("dry {i}", facts, mark))
+    }
+  }
+
+  crowd
+}
+
+// The mistakes that are left, and then the unmarked posts that are lost. Lower is better.
+fn cost(before: [Condition], after: [Condition], past: [PastPost]) -> (Int, Int) {
+  lost = past.filter(post => matches(before, post.facts) and not matches(after, post.facts))
+  (mistakes(after, past), lost.count(post => post.mark is none))
+}
+
+test "marks on posts that a change can't reach never make the best suggestion worse" (seed: u64) {
+  search = [wish(:min_acres(2)), wish(:max_price(300)), wish(:utility(:water))]
+  var rng = random.new(seed)
+  marks: List<Mark?> = [none, none, :useful, :not_useful, :not_useful]
+  var near = List<PastPost>()
+  for i in 0..30 {
+    near.push(posted("{i}", lot_within(edit rng, 10), marks[rng.below(5)]))
+  }
+
+  crowded = near + dry_crowd(edit rng)
+  best_alone = proposed(search, near).first() else copy search[..]
+  best = proposed(search, crowded).first() else copy search[..]
+  expect cost(search, best, crowded) <= cost(search, best_alone, crowded)
 }
