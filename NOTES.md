@@ -33,6 +33,6 @@ The spec leaves these open. Each has the answer that the program gives today.
 - A search is too quiet if it matches under four posts of the last four weeks, or misses a wanted post that meets its essentials. It's too noisy if over a quarter of its marked matches are unwanted.
 - A suggestion has to admit a wanted post, or remove an unwanted one from a noisy search. Together those have to outnumber the unwanted posts that it admits, and some past post has to match afterward. So a quiet search gets no suggestion until a near miss is marked useful.
 - Suggestions are ranked by that margin, then by losing fewer other posts, changing fewer conditions and gaining fewer other posts. A change to two conditions is offered only if it outranks the best change to each.
-- A suggestion may add or drop a condition. It moves a limit just far enough to admit or shut out a marked post, and at most 32 values are tried in each direction.
+- A suggestion may add or drop a condition. It moves a limit just far enough to admit or shut out a marked post, and at most 32 values are tried in each direction. They come only from posts that meet the conditions which that suggestion leaves alone.
 - Someone who loses the buyer's role can't read their rows, but their searches go on collecting posts in case they get it back. Accounts aren't deleted.
 - A region or a scout can have 50,000 posts, and a buyer 100 searches. One more gets 409. A note can have 2,000 bytes, a search's name 200, and a region or a parcel number 60.

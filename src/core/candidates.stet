@@ -2,7 +2,7 @@
 // post or to shut out an unwanted one, since a value in between does no better on the buyer's
 // marks.
 import ./changes { condition_on }
-import ./conditions { Condition, Requirement, Subject }
+import ./conditions { Condition, matches, Requirement, Subject }
 import ./history { PastPost, useful_parcels }
 import ./land { Acres, Dollars, Facts, Hundredths, Utility, Zoning }
 import ./nearness { missed }
@@ -29,6 +29,16 @@ pub fn Evidence.new(conditions: [Condition], past: [PastPost]) -> Evidence {
   }
 
   evidence
+}
+
+// Leaves out the posts that stay out whatever a change does, because they miss a condition that it
+// doesn't touch. They would use up the steps that are tried.
+pub fn Evidence.meeting(self, untouched: [Condition]) -> Evidence {
+  Evidence {
+    wanted: @wanted.filter(facts => matches(untouched, facts)),
+    unwanted: @unwanted.filter(facts => matches(untouched, facts)),
+    kept: @kept,
+  }
 }
 
 // Returns what the search might require on a subject instead, where none drops its condition. A

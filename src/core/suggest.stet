@@ -2,7 +2,7 @@
 // counted in bit sets, by their place in the list, since there can be tens of thousands of trials.
 import bitset { BitSet }
 import ./candidates { Evidence }
-import ./changes { condition_on, keeps_essentials, revised, subjects }
+import ./changes { keeps_essentials, revised, subjects }
 import ./conditions { Condition, flaw, matches, Requirement, Subject }
 import ./health
 import ./history { PastPost, useful_parcels }
@@ -18,13 +18,16 @@ pub fn suggestions(conditions: [Condition], past: [PastPost]) -> List<Preview> {
 
   judge = Judge(conditions, past)
   evidence = Evidence(conditions, past)
-  dials = subjects.map(subject => Dial(subject, conditions, evidence, past))
-  singles = dials.map(dial => judge.best_single(dials, dial))
+  var sieve = Sieve { past }
+  singles = subjects.map(subject => {
+    judge.best_single(Room(conditions, [subject], evidence, edit sieve))
+  })
 
   var trials = singles.filter_map(single => single)
-  for i in 0..dials.size {
-    for j in i + 1..dials.size {
-      pair = judge.best_pair(dials, dials[i], dials[j]) else continue
+  for i in 0..subjects.size {
+    for j in i + 1..subjects.size {
+      room = Room(conditions, [subjects[i], subjects[j]], evidence, edit sieve)
+      pair = judge.best_pair(room) else continue
 
       // A second change has to earn its place.
       if pair.rank.beats(singles[i]) and pair.rank.beats(singles[j]) { trials.push(pair) }
@@ -49,25 +52,39 @@ fn posts_where(past: [PastPost], is_included: fn(PastPost) -> Bool) -> BitSet {
 // A requirement on one subject, or none, with the posts that it lets through.
 type Setting { requires: Requirement?, passing: BitSet }
 
-fn Setting.new(requires: Requirement?, past: [PastPost]) -> Setting {
-  Setting {
-    requires,
-    passing: posts_where(past, post => requires?.is_met_by(post.facts) else true),
-  }
+// Sifts the past posts once for each requirement, since most are tried in several pairs.
+type Sieve { past: [PastPost], sifted: Map<Requirement?, BitSet> = Map() }
+
+fn Sieve.setting(edit self, requires: Requirement?) -> Setting {
+  past = @past
+  passing = @sifted.get_or_insert_by(requires, () => {
+    posts_where(past, post => requires?.is_met_by(post.facts) else true)
+  })
+
+  Setting { requires, passing }
 }
 
-// How a search is set on one subject, and how else it might be.
-type Dial { subject: Subject, current: Setting, others: List<Setting> }
+// How else a search might be set on one subject.
+type Dial { subject: Subject, others: List<Setting> }
 
-fn Dial.new(
-  subject: Subject,
+// What a change on some subjects has to work with. It has a dial for each, and `posts` are those
+// that meet the search's other conditions.
+type Room { dials: List<Dial>, posts: BitSet }
+
+fn Room.new(
   conditions: [Condition],
+  changing: [Subject],
   evidence: Evidence,
-  past: [PastPost],
-) -> Dial {
-  current = Setting(condition_on(conditions, subject)?.requires, past)
-  others = evidence.candidates(conditions, subject).map(requires => Setting(requires, past))
-  Dial { subject, current, others }
+  edit sieve: Sieve,
+) -> Room {
+  untouched = conditions.filter(condition => not changing.has(condition.requires.subject()))
+  relevant = evidence.meeting(untouched)
+  dials = changing.map(subject => {
+    others = relevant.candidates(conditions, subject).map(requires => sieve.setting(requires))
+    Dial { subject, others }
+  })
+
+  Room { dials, posts: posts_where(sieve.past, post => matches(untouched, post.facts)) }
 }
 
 // The lowest rank is the best, and earlier fields count first. A mistake is a wanted post that
@@ -84,7 +101,6 @@ fn Rank.beats(self, best: Trial?) -> Bool {
 type Judge {
   before: List<Condition>,
   is_noisy: Bool,
-  everything: BitSet,
   matching: BitSet,
   protected: BitSet,  // These match, and are of a useful parcel.
   wanted_outside: BitSet,
@@ -97,7 +113,6 @@ fn Judge.new(before: [Condition], past: [PastPost]) -> Judge {
   Judge {
     before,
     is_noisy: health.assess(before, past).too_noisy,
-    everything: posts_where(past, _ => true),
     matching: posts_where(past, post => matches(before, post.facts)),
     protected: posts_where(past, post => useful.has(post.parcel) and matches(before, post.facts)),
     wanted_outside: posts_where(past, post => post.is_wanted() and not matches(before, post.facts)),
@@ -109,34 +124,24 @@ fn Judge.new(before: [Condition], past: [PastPost]) -> Judge {
   }
 }
 
-// Returns the posts that meet every condition which isn't being changed.
-fn Judge.passing_the_rest(self, dials: [Dial], changing: [Subject]) -> BitSet {
-  var posts = copy @everything
-  for dial in dials {
-    if not changing.has(dial.subject) { posts.retain_all(dial.current.passing) }
-  }
-
-  posts
-}
-
 fn narrowed(posts: BitSet, setting: Setting) -> BitSet {
   var left = copy posts
   left.retain_all(setting.passing)
   left
 }
 
-fn Judge.best_single(self, dials: [Dial], dial: Dial) -> Trial? {
+fn Judge.best_single(self, room: Room) -> Trial? {
   var best: Trial? = none
-  @try_each(edit best, dial, @before, @passing_the_rest(dials, [dial.subject]), changes: 1)
+  @try_each(edit best, room.dials[0], @before, room.posts, changes: 1)
   best
 }
 
-fn Judge.best_pair(self, dials: [Dial], first: Dial, second: Dial) -> Trial? {
-  rest = @passing_the_rest(dials, [first.subject, second.subject])
+fn Judge.best_pair(self, room: Room) -> Trial? {
+  first = room.dials[0]
   var best: Trial? = none
   for setting in first.others {
     halfway = revised(@before, first.subject, setting.requires)
-    @try_each(edit best, second, halfway, narrowed(rest, setting), changes: 2)
+    @try_each(edit best, room.dials[1], halfway, narrowed(room.posts, setting), changes: 2)
   }
 
   best
