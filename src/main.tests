@@ -209,6 +209,15 @@ test "two draws at once share the week's three near misses" {
   })
 }
 
+test "of equally near posts that are sent at once, the newest are the near misses" {
+  with_server(() => {
+    (sam, ann) = (hire_scout("sam"), hire_buyer("ann"))
+    draw = "{save_search(ann)}/near-misses"
+    _ = tasks.map_index(4, i => post(sam, Lot { parcel: "{i}", acres: 9.0 }))
+    expect parcels(ann.post(draw, "")) == parcels(ann.get("/posts?limit=3"))
+  })
+}
+
 // Saves a search that's too quiet, and returns its path. It misses "wanted", a near miss that the
 // buyer found useful, and "unseen", which they've never been shown.
 fn quiet_search(scout: TestClient, buyer: TestClient) -> Text {
