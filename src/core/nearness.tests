@@ -1,3 +1,4 @@
+import random
 import ./samples { lot, must, wish }
 
 fn search() -> List<Condition> {
@@ -34,4 +35,24 @@ test "fresh posts come first, then the nearest, then the newest" {
 
   expect nearest(search(), posts, 9) == ["newer", "near", "far", "stale"]
   expect nearest(search(), posts, 1) == ["newer"]
+}
+
+// Posts can share a millisecond, and the clock can be set back, so a later post isn't always
+// younger.
+test "of two posts that are as fresh and as near, the later one comes first" (seed: u64) {
+  var rng = random.new(seed)
+  ages: List<Duration> = [0s - 1h, 0s, 1ms, 168h, 169h, 500h]
+  posts = List.filled_by(9, i => {
+    Unseen { id: "{i}", facts: lot(price: 1_001 + rng.below(2)), age: ages[rng.below(6)] }
+  })
+
+  picks = nearest(search(), posts, 9)
+  expect picks.size == 9
+  for at, later in posts {
+    for earlier in posts[..at] {
+      if earlier.facts == later.facts and (earlier.age > 168h) == (later.age > 168h) {
+        expect (picks.find(later.id) else 9) < (picks.find(earlier.id) else 0)
+      }
+    }
+  }
 }
