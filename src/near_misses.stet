@@ -41,6 +41,7 @@ fn draw(caller: SignedIn<Text>, request: Request, id: Str) -> Response {
   })
 }
 
+// Returns the region's posts that the buyer hasn't been shown, oldest first.
 fn unseen(state: State, buyer: Buyer, search: Search, now: Moment) -> List<Unseen> {
   var found = List<Unseen>()
   for row in state.posts.all_with_key(it => it.region, search.region) {

@@ -49,14 +49,15 @@ fn gap_from(limit: Int, actual: Int) -> Int? {
 pub data Unseen { id: Text, facts: Facts, age: Duration }
 
 // Returns the ids of up to `count` near misses. The last week's posts come first, since older land
-// may be sold, then the nearest, and then the newest.
+// may be sold, then the nearest, and then the newest. `posts` are in the order that they were
+// posted, which their ages don't always show.
 pub fn nearest(conditions: [Condition], posts: [Unseen], count: Size) -> List<Text> {
   claim result.size <= count
 
   var ranked = List<(Bool, Int, Int, Text)>()
-  for post in posts {
+  for at, post in posts {
     how_far = distance(conditions, post.facts) else continue
-    ranked.push((post.age > fresh_for, how_far, post.age.ms(), post.id))
+    ranked.push((post.age > fresh_for, how_far, -at, post.id))
   }
 
   ranked.sort()
