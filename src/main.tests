@@ -345,6 +345,20 @@ test "whatever fails, an acceptance is made whole or not at all, and can be retr
   })
 }
 
+test "a retried acceptance gets its first reply, even once the search is deleted" {
+  with_server(() => {
+    (sam, ann) = (hire_scout("sam"), hire_buyer("ann"))
+    search = quiet_search(sam, ann)
+    (offer, retrying) = (best_offer(ann, search), ann.with_header("idempotency-key", "k"))
+    first = retrying.post(offer, "")
+    expect first.status() == 200 and ann.delete(search).status() == 204
+
+    again = retrying.post(offer, "")
+    expect again.status() == 200 and again.body == first.body
+    expect ann.post(offer, "").status() == 404
+  })
+}
+
 // Posts belong to the whole company, so they're made before any customer is.
 fn with_posts(scene: fn()) {
   with_server(() => {
