@@ -2,8 +2,8 @@
 // from the spec and calls none of the server's code. Values are few, so that ties are common.
 import json { Json }
 import random { Rng }
-import server/scenarios { hour, TestClient, wait }
-import ./scene { hire_buyer, hire_scout, log_in, Lot, mark, post }
+import server/scenarios { hour, Reply, TestClient, wait }
+import ./scene { hire_buyer, hire_scout, log_in, Lot, post }
 
 type Need =
   | min_acres(F64)
@@ -125,6 +125,8 @@ fn Market.fitting_only(self, this: Search, other: Search) -> List<Text> {
   @lots.keys().filter(id => this.fits(@lots[id]) and not other.fits(@lots[id]))
 }
 
+data Write { key: Text, method: Text, path: Text, body: Text }
+
 // What one buyer should have, which depends on nothing that another does.
 type Buyer {
   name: Text,
@@ -137,6 +139,28 @@ type Buyer {
   drawn: Map<(Text, Int), List<Text>> = Map(),  // by path and week
   put_off: Map<Text, Offer> = Map(),            // a suggestion that was seen earlier, by path
   accepted: Int = 0,
+  writes: Int = 0,
+  saved: List<(Write, Reply)> = [],  // the writes since the last pause
+}
+
+fn Buyer.send(self, write: Write) -> Reply {
+  @client.with_header("idempotency-key", write.key).call(write.method, write.path, write.body)
+}
+
+fn Buyer.write(edit self, method: Str, path: Str, body: Str = "") -> Reply {
+  @writes += 1
+  write = Write { key: "{@writes}", method, path, body }
+  reply = @send(write)
+  if reply.status() < 300 { @saved.push((write, reply)) }
+  reply
+}
+
+// A write that was saved gets the same reply again, whatever has happened since.
+fn Buyer.retry_writes(self) {
+  for (write, first) in @saved {
+    again = @send(write)
+    expect again.status() == first.status() and again.body == first.body
+  }
 }
 
 fn Buyer.add_search(edit self, edit rng: Rng) {
@@ -149,24 +173,25 @@ fn Buyer.add_search(edit self, edit rng: Rng) {
   }
 
   search = Search { name: @name, region: random_region(edit rng), conditions }
-  @searches["/searches/{@client.post("/searches", json.encode(search)).text_at("id")}"] = search
+  id = @write("POST", "/searches", json.encode(search)).text_at("id")
+  @searches["/searches/{id}"] = search
 }
 
 fn Buyer.delete_search(edit self, path: Str) {
-  expect @client.delete(path).status() == 204
+  expect @write("DELETE", path).status() == 204
   @searches.retain((other, _) => other != path)
 }
 
 fn Buyer.mark_one(edit self, edit rng: Rng) {
   id = rng.choice(@seen) else return
   verdict = if rng.below(2) == 0 { "useful" } else { "not_useful" }
-  mark(@client, id, verdict)
+  expect @write("PUT", "/marks/{id}", json.object().put("mark", verdict).finish()).status() == 200
   @marks[id] = verdict
 }
 
 fn Buyer.clear_one(edit self, edit rng: Rng) {
   id = rng.choice(@seen) else return
-  expect @client.delete("/marks/{id}").status() == if @marks.has(id) { 204 } else { 404 }
+  expect @write("DELETE", "/marks/{id}").status() == if @marks.has(id) { 204 } else { 404 }
   _ = @marks.swap_remove(id)
 }
 
@@ -177,6 +202,7 @@ fn Buyer.draw(edit self, market: Market, path: Str) {
     .filter(id => not @seen.has(id) and search.distance(market.lots[id]) is not none)
     .sorted_by(id => (market.age(id) > week, search.distance(market.lots[id]) else 0))
 
+  reply = json.decode<Items>(@write("POST", "{path}/near-misses").body)
   edit this_week = @drawn.get_or_insert((path, market.now / week), [])
   for id in near.first_items(3 - this_week.size) {
     this_week.push(id)
@@ -184,8 +210,7 @@ fn Buyer.draw(edit self, market: Market, path: Str) {
     @near_misses.insert(0, id)
   }
 
-  expect json.decode<Items>(@client.post("{path}/near-misses", "").body).items.map(item => item.id)
-    == this_week
+  expect reply.items.map(item => item.id) == this_week
 }
 
 fn Buyer.health(self, market: Market, search: Search) -> Health {
@@ -251,7 +276,7 @@ fn Buyer.offers(self, market: Market, path: Str, edit rng: Rng) -> List<Offer> {
 }
 
 fn Buyer.accept(edit self, path: Str, offer: Offer) {
-  reply = @client.post("{path}/suggestions/{offer.id}/accept", "")
+  reply = @write("POST", "{path}/suggestions/{offer.id}/accept")
   expect reply.status() == 200
   @searches[path].conditions = offer.conditions
   delivered = offer.gained.map(item => item.id).filter(id => not @seen.has(id))
@@ -324,9 +349,12 @@ pub fn play(seed: u64) -> Int {
     wait(hour * pause)
     market.now += pause
 
-    // A session lasts 30 days.
+    // A session lasts 30 days, and an idempotency key lasts one.
     scout = log_in("sam")
-    for edit buyer in buyers { buyer.client = log_in(buyer.name) }
+    for edit buyer in buyers {
+      buyer.client = log_in(buyer.name)
+      buyer.saved.clear()
+    }
 
     for _ in 0..25 {
       if rng.below(3) == 0 {
@@ -339,6 +367,11 @@ pub fn play(seed: u64) -> Int {
       }
 
       for edit buyer in buyers { buyer.check_lists(market) }
+    }
+
+    for edit buyer in buyers {
+      buyer.retry_writes()
+      buyer.check_lists(market)
     }
   }
 
