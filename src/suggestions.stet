@@ -171,13 +171,13 @@ fn list(caller: SignedIn<Text>, request: Request, id: Str) -> Advice {
 data Acceptance is Json { search: SearchView, delivered: List<Text> }
 
 fn accept(caller: SignedIn<Text>, request: Request, id: Str, suggestion: Str) -> Response {
-  // Finding the suggestion is the slow part, so it's done before other writers have to wait. One
-  // that's gone is refused inside the write, so that a retry with an idempotency key gets its
-  // reply.
+  // Finding the suggestion is the slow part, so it's done before other writers have to wait. If it
+  // or its search is gone, that's refused inside the write, so that a retry with an idempotency key
+  // gets its reply.
   now = Clock.now()
   proposed = database.read(request, state => {
     buyer = access.reading_buyer(state, caller)
-    search = buyer.search(state, id)
+    search = buyer.search(state, id) catch error.Error { status: 404, .. } { return none }
     offered = suggest.suggestions(search.conditions, past_posts(state, buyer, search, now))
     offered.first_where(shown => shown.id() == suggestion).map(shown => copy shown.conditions)
   })
