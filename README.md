@@ -49,7 +49,7 @@ api $ann POST $search/suggestions/$(api $ann GET $search/suggestions | first id)
 | `POST /searches/:id/suggestions/:suggestion/accept` | buyer | Makes the change, and delivers the unseen posts that it gains. It's 409 `out_of_date` if that suggestion, with those lists, is no longer on offer |
 | `GET /healthz` | anyone | Whether the server is up |
 
-A list that has a `next` takes `?limit=` and `?from=`. Send an `idempotency-key` header to make a write safe to retry.
+A list that has a `next` takes `?limit=` and `?from=`. Send an `idempotency-key` header to make a write safe to retry for a day.
 
 A condition `requires` one of `min_acres`, `max_acres`, `min_price`, `max_price`, `zoning` (a list, of which the parcel needs one) or `utility`. Acres have two decimal places, and prices are whole dollars. Zonings are `residential`, `multifamily`, `mixed_use`, `agricultural`, `commercial`, `industrial` and `unzoned`. Utilities are `water`, `sewer`, `power` and `gas`.
 
@@ -67,16 +67,17 @@ Every suggestion goes through one function, in src/core/preview.stet, when it's 
 - Of all the region's stored posts, however old, a suggestion lists exactly those that start matching and those that stop, each once.
 - It names one or two changes, and they're all that differs between the old conditions and the new. It loosens no essential, and drops no post of a parcel that this buyer marked useful.
 - The check refuses nothing else. Any change to one or two conditions passes if it keeps those rules, has one condition of each kind, and puts no minimum above its maximum.
-- A suggestion's id is a hash of its conditions, changes and lists. Accepting it saves conditions that have the same hash, with lists that are exact at that moment, and those conditions are the ones in the reply.
+- Accepting a suggestion saves a change that has the same id, with lists that are exact at that moment, and its conditions are the ones in the reply.
 - Accepting delivers exactly the gained posts that the buyer hadn't seen, and nothing to anyone else.
 - A post that's rated as a near miss fails one or two conditions, and no essential one.
 
 **Proved of privacy** (src/main.stet and src/privacy.stet)
-- A buyer's searches, inbox and marks are opened only for that buyer, apart from two functions that match new posts and check each write.
+- What a buyer's searches say, and whether each mark is useful or not, are opened only for that buyer, apart from two functions that match new posts and check each write. Which posts they were shown or have marked isn't covered, and keeping that private is only tested.
 - Looking up a search gives the same answer or refusal whatever other buyers have saved. The history that suggestions and health are worked out from doesn't depend on other buyers' marks.
 
 **Where the proofs stop**
-- They take the store's word for what it does, and assume that two different suggestions never share a hash.
+- They take the store's word for what it does.
+- They assume that two different suggestions never share an id. An id is a hash of the conditions, changes and lists, which is only tested.
 - They're about data that only these routes have written, starting from a new server. Nothing checks data from elsewhere for undelivered matches, or for conditions that repeat or contradict each other.
 - They share with the code its meaning of a condition, its kinds of condition, and its test of which parcel numbers are the same.
 - They cover requests that get as far as an answer, and end at the value that's written out as JSON. In a suggestion's lists, they cover the posts' ids.
@@ -90,10 +91,10 @@ Every suggestion goes through one function, in src/core/preview.stet, when it's 
 - That each handler passes on the right caller and inputs, listing the inbox, and writing each reply.
 - That a search changes only when its buyer accepts a suggestion, and that a suggestion which is still on offer can be accepted.
 - Delivery and acceptance through races, crashes and disk faults.
-- That helpful suggestions are found at all, which is compared with brute force on small cases.
+- That helpful suggestions are found at all, which is compared with brute force on small cases. Marks on posts that a change can't reach are tested to make it no worse.
 - A search's health, and which near misses are picked each week.
-- That no other reply gives away what a buyer searches for, sees or marks. How long a reply takes isn't tested, and NOTES.md says what ids can show.
+- That no other reply gives away what a buyer searches for, sees or marks. NOTES.md says what ids, and the time that a reply takes, can show.
 
-src/model.tests plays random histories against a plain model. Two buyers save and delete searches, set and clear marks, and accept or put off suggestions, with pauses from a day to over a year. It compares their inboxes, searches, near misses, health and acceptances, and checks each suggestion's lists.
+src/model.tests plays random histories against a plain model. Two buyers save and delete searches, set and clear marks, and accept or put off suggestions, with pauses from a day to over a year. It compares their inboxes, searches, near misses, health and acceptances, checks each suggestion's lists, and retries each of their writes.
 
 slow/largest.sh runs the built server with a full region of 50,000 posts, all marked. On four cores, its largest set of suggestions took 3 s and was 59 MB, and its largest acceptance took 2 s.
