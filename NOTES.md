@@ -9,6 +9,13 @@ The spec leaves these open. Each has the answer that the program gives today.
 - **What makes a buyer regional?** Each search names one region, which no suggestion changes. Any buyer may search any region.
 - **Who says who is a scout or a buyer?** An admin. One server is one homebuilder.
 - **Is it private that some buyer is at work?** Not entirely. Ids that are made in the same millisecond count upward, so a gap between two can show that someone saved a search, accepted a change or drew some near misses just then. It doesn't show who, or what they search for, or whether a post matched.
+- **May a scout learn from timing whether a post matched?** Today they can. A post that matches takes a few microseconds longer, which showed over 4,000 posts sent from the server's own machine. Each such trial that matches lands in the buyer's inbox. Hiding it would mean delivering after the reply, and not in the same write.
+- **Do a parcel number's separators and leading zeros count?** Separators don't, and zeros do. So `12-3` and `1-23` are one parcel, and a useful mark on one blocks suggestions that drop the other. `042-117` and `42-117` are two, so a suggestion may drop one though the other is useful. The right rule depends on the counties.
+- **Does a parcel's new post replace its old ones?** No. So a week's three near misses can be three old prices of one parcel, even one that's now in the inbox. The alternative is to draw only each parcel's latest post.
+- **Should a quiet search get a suggestion before anything is marked useful?** It doesn't. If no post is within 50% of its limits, it gets no near misses either, and just stays `too_quiet`. The alternative is to suggest the least loosening that matches a few recent posts.
+- **How far may a small change move a limit?** Any distance. Once a search for farms is deleted, a farm that was marked useful leads a search for lots of up to 2 acres to be offered 500. The alternative is to reach only as far as a near miss.
+- **Must a helpful change always be found?** Not where over 32 marked values lie on one side of a limit, since only some are tried. With 70 wanted sizes, of which just one was worth reaching for, nothing was offered. Trying them all would need a different search.
+- **What happens once a region has 50,000 posts?** It takes no more from anyone, for good, and one scout's runaway import can fill it. The alternative is to let an admin withdraw posts, or to retire old ones.
 
 ## Rules that must always hold
 1. A suggestion lists exactly the past posts that it would add and remove, and what I accept is what I was shown.
