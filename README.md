@@ -97,4 +97,4 @@ Every suggestion goes through one function, in src/core/preview.stet, when it's 
 
 src/model.tests plays random histories against a plain model. Two buyers save and delete searches, set and clear marks, and accept or put off suggestions, with pauses from a day to over a year. It compares their inboxes, searches, near misses, health and acceptances, checks each suggestion's lists, and retries each of their writes.
 
-slow/largest.sh runs the built server with a full region of 50,000 posts, all marked. On four cores, its largest set of suggestions took 3 s and was 59 MB, and its largest acceptance took 2 s.
+slow/largest.sh runs the built server with a full region of 50,000 posts, all marked. On four cores, its largest set of suggestions took 0.5 s and was 59 MB, and its largest acceptance took 0.4 s. A slower machine may take several seconds.
