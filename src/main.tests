@@ -283,6 +283,59 @@ test "accepting delivers the gained posts that weren't seen, and later ones that
   })
 }
 
+test "a search for lots isn't told to take a farm that was a near miss of another search" {
+  with_server(() => {
+    (sam, ann) = (hire_scout("sam"), hire_buyer("ann"))
+    for i, acres in [0.5, 1.0, 1.5, 2.0, 40.0] { post(sam, Lot { parcel: "{i}", acres }) }
+    farm = post(sam, Lot { parcel: "farm", acres: 450.0 })
+    lots = save_search(ann, `[{"requires":{"max_acres":2}}]`)
+    farms = save_search(ann, `[{"requires":{"min_acres":500}}]`)
+    expect parcels(ann.post("{farms}/near-misses", "")) == "farm"
+    mark(ann, farm, "useful")
+
+    advice = ann.get("{lots}/suggestions")
+    expect advice.json_at("health.too_quiet") == "false"
+    expect advice.int_at("health.wanted_but_missed") == 0 and advice.int_at("suggestions.size") == 0
+    expect_one_offer(ann, farms, `{"min_acres":450.00}`, gaining: "farm")
+  })
+}
+
+// Expects a search to miss one wanted post, and to be offered just this limit.
+fn expect_one_offer(buyer: TestClient, search: Str, limit: Str, gaining: Str) {
+  advice = buyer.get("{search}/suggestions")
+  expect advice.int_at("health.wanted_but_missed") == 1 and advice.int_at("suggestions.size") == 1
+  expect advice.int_at("suggestions.0.changes.size") == 1
+  expect advice.json_at("suggestions.0.changes.0.to.requires") == limit
+  expect parcels(advice, "suggestions.0.gained") == gaining
+}
+
+// Has a buyer mark these lots useful, and then delete the search that delivered them.
+fn like_and_forget(scout: TestClient, buyer: TestClient, lots: [Lot]) {
+  search = save_search(buyer, "[]")
+  for lot in lots { mark(buyer, post(scout, lot), "useful") }
+  expect buyer.delete(search).status() == 204
+}
+
+test "a maximum rises by up to half of its present value" {
+  with_server(() => {
+    (sam, ann) = (hire_scout("sam"), hire_buyer("ann"))
+    like_and_forget(sam, ann, [Lot { parcel: "A", acres: 3.0 }, Lot { parcel: "B", acres: 3.01 }])
+    search = save_search(ann, `[{"requires":{"max_acres":2}}]`)
+    expect_one_offer(ann, search, `{"max_acres":3.00}`, gaining: "A")
+    expect ann.post(best_offer(ann, search), "").status() == 200
+    expect_one_offer(ann, search, `{"max_acres":3.01}`, gaining: "B")
+  })
+}
+
+test "a minimum falls by up to half of its present value" {
+  with_server(() => {
+    (sam, ann) = (hire_scout("sam"), hire_buyer("ann"))
+    like_and_forget(sam, ann, [50.0, 49.99, 1.0].map(acres => Lot { parcel: "{acres}", acres }))
+    search = save_search(ann, `[{"requires":{"min_acres":100}}]`)
+    expect_one_offer(ann, search, `{"min_acres":50.00}`, gaining: "50")
+  })
+}
+
 test "a new post puts a suggestion out of date only if it would be gained or lost" {
   with_server(() => {
     (sam, ann) = (hire_scout("sam"), hire_buyer("ann"))
