@@ -95,14 +95,19 @@ fn random_region(edit rng: Rng) -> Text {
   if rng.below(8) == 0 { "south" } else { "north" }
 }
 
+// Searches start with a minimum of 6 acres and a maximum price of 7. Most lots are close to those,
+// and the rest are on either side of half again.
+const sizes: List<F64> = [2.0, 3.0, 4.0, 4.0, 5.0, 5.0, 6.0, 6.0, 7.0, 7.0, 8.0, 8.0]
+const prices: List<Int> = [4, 4, 5, 5, 6, 6, 7, 7, 8, 8, 10, 11]
+
 // A parcel's number is spelled in two ways, as in "A-7" and "a7".
 fn random_lot(edit rng: Rng) -> Lot {
   prefix = if rng.below(2) == 0 { "A-" } else { "a" }
   Lot {
     parcel: "{prefix}{rng.below(30)}",
     region: random_region(edit rng),
-    acres: F64(4 + rng.below(5)),
-    price: 4 + rng.below(5),
+    acres: sizes[rng.below(sizes.size)],
+    price: prices[rng.below(prices.size)],
     zoning: zonings[rng.below(3)],
     utilities: if rng.below(3) == 0 { [] } else { ["water"] },
   }
@@ -220,7 +225,7 @@ fn Buyer.health(self, market: Market, search: Search) -> Health {
   not_useful = matching.count(id => @marks.get(id) == "not_useful")
   wanted_but_missed = market.lots.count((id, lot) => {
     @marks.get(id) == "useful"
-      and search.essentials().fits(lot)
+      and search.distance(lot) is not none
       and not @searches.any((_, other) => other.fits(lot))
   })
 
@@ -262,6 +267,7 @@ fn Buyer.check_offer(self, market: Market, before: Search, offer: Offer, edit rn
     }
   }
 
+  expect offer.gained.all(item => before.distance(market.lots[item.id]) is not none)
   for _ in 0..100 {
     lot = Lot { ..random_lot(edit rng), region: before.region }
     if after.essentials().fits(lot) { expect before.essentials().fits(lot) }

@@ -1,7 +1,7 @@
 // What the tables hold, in the words that claims use. None of this is built into the server, so it
 // may look inside any buyer's rows.
 import server/private_rows
-import ./core/changes { loosens_no_essential, subjects_changed }
+import ./core/changes { loosens_no_essential, loosens_no_limit_far, subjects_changed }
 import ./core/conditions { Condition, makes_sense, matches }
 import ./core/history { Mark }
 import ./core/land { parcel_key }
@@ -46,10 +46,11 @@ spec fn are_of_one_parcel(state: State, first: Text, second: Text) -> Bool {
     and parcel_key(one.parcel) == parcel_key(other.parcel)
 }
 
-// Whether a buyer's search may be given these conditions, by rules 2, 3 and 6 of NOTES.md.
+// Whether a buyer's search may be given these conditions, by rules 2, 3, 6 and 8 of NOTES.md.
 pub spec fn is_fair_change(state: State, buyer: Text, was: Search, after: [Condition]) -> Bool {
   makes_sense(after)
     and 1 <= subjects_changed(was.conditions, after) <= 2
+    and loosens_no_limit_far(was.conditions, after)
     and loosens_no_essential(was.conditions, after)
     and every marked: Text {
       every id: Text {

@@ -1,4 +1,5 @@
-// Changes to a search's conditions, and which of them leave its essential ones intact.
+// Changes to a search's conditions, and which of them leave its essential ones intact and its
+// limits close to where they were.
 import json { Json }
 import ./conditions { Condition, has_one_per_subject, Requirement, Subject }
 import ./land { Facts, Utility }
@@ -163,6 +164,34 @@ fn is_as_strict(now: Requirement, was: Requirement) -> Bool {
     (:zoning(allowed), :zoning(earlier)) => allowed.all(zoning => earlier.has(zoning))
     (:utility(utility), :utility(earlier)) => utility == earlier
     else => false
+  }
+}
+
+// Whether a parcel meets a limit, or misses it by at most half of its value.
+spec fn is_within_half(limit: Requirement, facts: Facts) -> Bool {
+  match limit {
+    :min_acres(least) => 2 * facts.acres.units >= least.units
+    :max_acres(most) => 2 * facts.acres.units <= 3 * most.units
+    :min_price(least) => 2 * facts.price >= least
+    :max_price(most) => 2 * facts.price <= 3 * most
+    :zoning(_) | :utility(_) => true
+  }
+}
+
+// Whether a requirement is on the same subject as an earlier limit, and admits no parcel that's far
+// beyond it.
+spec fn admits_nothing_far(now: Requirement, was: Requirement) -> Bool {
+  now.subject() == was.subject() and every facts: Facts {
+    if now.is_met_by(facts) { is_within_half(was, facts) }
+  }
+}
+
+// Whether no limit is dropped, or loosened by more than half of its value.
+pub spec fn loosens_no_limit_far(before: [Condition], after: [Condition]) -> Bool {
+  every was in before {
+    if was.requires.is_limit() {
+      any now in after { admits_nothing_far(now.requires, was.requires) }
+    }
   }
 }
 

@@ -32,6 +32,10 @@ pub fn Requirement.subject(self) -> Subject {
   }
 }
 
+pub fn Requirement.is_limit(self) -> Bool {
+  self is :min_acres(_) | :max_acres(_) | :min_price(_) | :max_price(_)
+}
+
 pub fn Requirement.is_met_by(self, facts: Facts) -> Bool {
   match self {
     :min_acres(least) => facts.acres >= least

@@ -4,7 +4,8 @@ import codec
 import json { Json }
 import sha256
 import ./changes {
-  Change, keeps_essentials, loosens_no_essential, meets_essentials, subjects_changed, tell_all,
+  Change, keeps_essentials, loosens_no_essential, loosens_no_limit_far, meets_essentials,
+  subjects_changed, tell_all,
 }
 import ./conditions { Condition, flaw, has_one_per_subject, makes_sense, matches }
 import ./history { PastPost, useful_parcels }
@@ -20,6 +21,7 @@ pub type Preview {
 pub spec fn is_small_and_safe(before: [Condition], after: [Condition], past: [PastPost]) -> Bool {
   makes_sense(after)
     and 1 <= subjects_changed(before, after) <= 2
+    and loosens_no_limit_far(before, after)
     and loosens_no_essential(before, after)
     and drops_no_useful_parcel(before, after, past)
 }

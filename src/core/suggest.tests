@@ -19,6 +19,29 @@ test "a quiet search is loosened just enough, unless the condition is essential"
   expect proposed([must(:min_acres(10))], past) == []
 }
 
+type Percent = Int where 1 <= it <= 99
+
+// Each kind of limit at 100, and a lot that misses it by this much.
+fn missing_by(off: Percent) -> List<(Requirement, Facts)> {
+  [
+    (:min_acres(100), lot(acres: Hundredths.units(100 * (100 - off)))),
+    (:max_acres(100), lot(acres: Hundredths.units(100 * (100 + off)))),
+    (:min_price(100), lot(price: 100 - off)),
+    (:max_price(100), lot(price: 100 + off)),
+  ]
+}
+
+test "a useful post is missed, and reached for, only if it's within half of the limit" {
+  for off in 1..=99 {
+    for (limit, facts) in missing_by(off) {
+      (search, past) = ([wish(limit)], [posted("a", facts, :useful)])
+      expected = if off <= 50 { 1 } else { 0 }
+      expect health.assess(search, past).wanted_but_missed == expected
+      expect suggestions(search, past).size == expected
+    }
+  }
+}
+
 test "two conditions change when neither would help alone, but never three" {
   search = [wish(:min_acres(10)), wish(:utility(:sewer)), wish(:max_price(900))]
   expect proposed(search, [posted("a", lot(acres: 8, utilities: []), :useful)])
@@ -162,6 +185,31 @@ fn dry_crowd(edit rng: random.Rng) -> List<PastPost> {
 fn cost(before: [Condition], after: [Condition], past: [PastPost]) -> (Int, Int) {
   lost = past.filter(post => matches(before, post.facts) and not matches(after, post.facts))
   (mistakes(after, past), lost.count(post => post.mark is none))
+}
+
+test "useful posts that are too far off change no search's health or suggestions" (seed: u64) {
+  search = [
+    wish(:min_acres(2)),
+    wish(:max_price(300)),
+    wish(:utility(:water)),
+    wish(:utility(:sewer)),
+  ]
+  var rng = random.new(seed)
+  marks: List<Mark?> = [none, :useful, :not_useful]
+  near = List.filled_by(20, i => posted("{i}", lot_within(edit rng, 100), marks[rng.below(3)]))
+  far = List.filled_by(90, i => {
+    close = lot_within(edit rng, 100)
+    facts = match i % 3 {
+      0 => Facts { ..close, acres: Hundredths.units(1 + rng.below(99)) }
+      1 => Facts { ..close, price: 451 + rng.below(900) }
+      else => Facts { ..close, price: 301, utilities: [] }
+    }
+
+    posted("far {i}", facts, :useful)
+  })
+
+  expect health.assess(search, near + far) == health.assess(search, near)
+  expect suggestions(search, near + far) == suggestions(search, near)
 }
 
 test "marks on posts that a change can't reach never make the best suggestion worse" (seed: u64) {
