@@ -13,7 +13,6 @@ The spec leaves these open. Each has the answer that the program gives today.
 - **Do a parcel number's separators and leading zeros count?** Separators don't, and zeros do. So `12-3` and `1-23` are one parcel, and a useful mark on one blocks suggestions that drop the other. `042-117` and `42-117` are two, so a suggestion may drop one though the other is useful. The right rule depends on the counties.
 - **Does a parcel's new post replace its old ones?** No. So a week's three near misses can be three old prices of one parcel, even one that's now in the inbox. The alternative is to draw only each parcel's latest post.
 - **Should a quiet search get a suggestion before anything is marked useful?** It doesn't. If no post is within 50% of its limits, it gets no near misses either, and just stays `too_quiet`. The alternative is to suggest the least loosening that matches a few recent posts.
-- **How far may a small change move a limit?** Any distance. Once a search for farms is deleted, a farm that was marked useful leads a search for lots of up to 2 acres to be offered 500. The alternative is to reach only as far as a near miss.
 - **Must a helpful change always be found?** Not where over 32 marked values lie on one side of a limit, since only some are tried. With 70 wanted sizes, of which just one was worth reaching for, nothing was offered. Trying them all would need a different search.
 - **What happens once a region has 50,000 posts?** It takes no more from anyone, for good, and one scout's runaway import can fill it. The alternative is to let an admin withdraw posts, or to retire old ones.
 
@@ -35,12 +34,12 @@ The spec leaves these open. Each has the answer that the program gives today.
 - A search changes only by an accepted suggestion. To rewrite one, the buyer saves another and deletes the first.
 - Marks, and what has been seen, belong to the buyer. They hold for all of that buyer's searches, and outlast them.
 - A post stays in the inbox even if a change stops it from matching.
-- A near miss is an unseen post that's within 50% of each limit that it misses. Posts of the last seven days come first, then the nearest, then the newest. The wrong zoning or a missing utility counts as 25% off, and each other gap is rounded up to a hundredth of a percent.
+- A near miss is an unseen post that fails one or two conditions, none essential, and is within 50% of each limit that it misses. Posts of the last seven days come first, then the nearest, then the newest. The wrong zoning or a missing utility counts as 25% off, and each other gap is rounded up to a hundredth of a percent.
 - A week starts on Monday, in UTC. Near misses are drawn when the buyer asks, and a week's unused ones don't carry over.
-- A post is *wanted* if it's marked useful and none of the buyer's searches matches it, and *unwanted* if it's marked not useful.
-- A search is too quiet if it matches under four posts of the last four weeks, or misses a wanted post that meets its essentials. It's too noisy if over a quarter of its marked matches are unwanted.
+- A post is *wanted* by a search if it's marked useful, none of the buyer's searches matches it, and it's as close to that search as a near miss has to be, however the buyer first saw it. A useful mark protects its parcel, wanted or not. A post is *unwanted* if it's marked not useful.
+- A search is too quiet if it matches under four posts of the last four weeks, or misses a post that it wants. It's too noisy if over a quarter of its marked matches are unwanted.
 - A suggestion has to admit a wanted post, or remove an unwanted one from a noisy search. Together those have to outnumber the unwanted posts that it admits, and some past post has to match afterward. So a quiet search gets no suggestion until a near miss is marked useful.
 - Suggestions are ranked by that margin, then by losing fewer other posts, changing fewer conditions and gaining fewer other posts. A change to two conditions is offered only if it outranks the best change to each.
-- A suggestion may add or drop a condition. It moves a limit just far enough to admit or shut out a marked post, and at most 32 values are tried in each direction. They come only from posts that meet the conditions which that suggestion leaves alone.
+- A suggestion may add a condition, change the zonings or drop a utility. It moves a limit just far enough to admit or shut out a marked post, and may loosen it by exactly half of its present value, and at most 32 values are tried in each direction. They come only from posts that meet the conditions which that suggestion leaves alone.
 - Someone who loses the buyer's role can't read their rows, but their searches go on collecting posts in case they get it back. Accounts aren't deleted.
 - A region or a scout can have 50,000 posts, and a buyer 100 searches. One more gets 409. A note can have 2,000 bytes, a search's name 200, and a region or a parcel number 60.

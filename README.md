@@ -60,12 +60,12 @@ Every suggestion goes through one function, in src/core/preview.stet, when it's 
 **Proved of every route,** including any that's added later (src/state.stet and src/stored.stet)
 - A post that matches one of a buyer's searches is put in their inbox by the same write that makes it match, unless they've already seen it. Nothing else is put there.
 - The record that a buyer was shown a post is never replaced or removed. To deliver a post is to add that record, so none is delivered twice.
-- A saved search keeps its region, and only one or two of its conditions change at a time. No essential one is loosened, even for a parcel that's yet to be posted, and no post of a parcel that its buyer marked useful stops matching.
+- A saved search keeps its region, and only one or two of its conditions change at a time. No limit is dropped, or loosened by more than half of its value. No essential condition is loosened, even for a parcel that's yet to be posted, and no post of a parcel that its buyer marked useful stops matching.
 - Only its buyer changes a search or a mark, only an admin sets roles, only a scout posts, and a post never changes.
 
 **Proved of suggestions** (src/suggestions.stet and src/core/)
 - Of all the region's stored posts, however old, a suggestion lists exactly those that start matching and those that stop, each once.
-- It names one or two changes, and they're all that differs between the old conditions and the new. It loosens no essential, and drops no post of a parcel that this buyer marked useful.
+- It names one or two changes, and they're all that differs between the old conditions and the new. It drops no limit, loosens none by more than half, loosens no essential, and drops no post of a parcel that this buyer marked useful.
 - The check refuses nothing else. Any change to one or two conditions passes if it keeps those rules, has one condition of each kind, and puts no minimum above its maximum.
 - Accepting a suggestion saves a change that has the same id, with lists that are exact at that moment, and its conditions are the ones in the reply.
 - Accepting delivers exactly the gained posts that the buyer hadn't seen, and nothing to anyone else.
@@ -91,8 +91,8 @@ Every suggestion goes through one function, in src/core/preview.stet, when it's 
 - That each handler passes on the right caller and inputs, listing the inbox, and writing each reply.
 - That a search changes only when its buyer accepts a suggestion, and that a suggestion which is still on offer can be accepted.
 - Delivery and acceptance through races, crashes and disk faults.
-- That helpful suggestions are found at all, which is compared with brute force on small cases. Marks on posts that a change can't reach are tested to make it no worse.
-- A search's health, and which near misses are picked each week.
+- That helpful suggestions are found at all, which is compared with brute force on small cases. Marks on posts that another condition keeps out are tested to make it no worse, and useful posts that are too far off to make no difference.
+- A search's health, which posts it wants, and which near misses are picked each week.
 - That no other reply gives away what a buyer searches for, sees or marks. NOTES.md says what ids, and the time that a reply takes, can show.
 
 src/model.tests plays random histories against a plain model. Two buyers save and delete searches, set and clear marks, and accept or put off suggestions, with pauses from a day to over a year. It compares their inboxes, searches, near misses, health and acceptances, checks each suggestion's lists, and retries each of their writes.

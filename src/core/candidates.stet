@@ -23,7 +23,7 @@ pub fn Evidence.new(conditions: [Condition], past: [PastPost]) -> Evidence {
   for post in past {
     misses = missed(conditions, post.facts)
     if misses.any(condition => condition.essential) { continue }
-    if post.is_wanted() and 1 <= misses.size <= 2 { evidence.wanted.push(post.facts) }
+    if post.is_wanted_by(conditions) { evidence.wanted.push(post.facts) }
     if post.is_unwanted() and misses.size <= 1 { evidence.unwanted.push(post.facts) }
     if misses.is_empty() and useful.has(post.parcel) { evidence.kept.push(post.facts) }
   }

@@ -195,6 +195,30 @@ pub spec fn loosens_no_limit_far(before: [Condition], after: [Condition]) -> Boo
   }
 }
 
+// Returns whether each limit is still there, and is looser by at most half of its value.
+pub fn keeps_limits_close(before: [Condition], after: [Condition]) -> Bool {
+  claim result == loosens_no_limit_far(before, after)
+
+  before.all(was => {
+    not was.requires.is_limit() or after.any(now => is_close(now.requires, was.requires))
+  })
+}
+
+fn is_close(now: Requirement, was: Requirement) -> Bool {
+  claim if was.is_limit() { result == admits_nothing_far(now, was) }
+
+  // If it isn't close, this parcel shows it.
+  spec edge = at_the_edge(now, was)
+  prove now.is_met_by(edge)
+  match (now, was) {
+    (:min_acres(limit), :min_acres(earlier)) => 2 * limit.units >= earlier.units
+    (:max_acres(limit), :max_acres(earlier)) => 2 * limit.units <= 3 * earlier.units
+    (:min_price(limit), :min_price(earlier)) => 2 * limit >= earlier
+    (:max_price(limit), :max_price(earlier)) => 2 * limit <= 3 * earlier
+    else => false
+  }
+}
+
 // A parcel that only just meets `now`, and misses `was` if any such parcel does.
 spec fn at_the_edge(now: Requirement, was: Requirement) -> Facts {
   plain = Facts { acres: 1, price: 0, zoning: :unzoned, utilities: [] }

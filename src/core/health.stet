@@ -2,7 +2,6 @@
 import json { Json }
 import ./conditions { Condition, matches }
 import ./history { PastPost }
-import ./nearness { missed }
 
 const four_weeks = 672h
 const enough_recent_matches = 4
@@ -23,7 +22,7 @@ pub fn assess(conditions: [Condition], past: [PastPost]) -> Health {
   recent_matches = matching.count(post => post.age <= four_weeks)
   useful = matching.count(post => post.mark == :useful)
   not_useful = matching.count(post => post.is_unwanted())
-  wanted_but_missed = past.count(post => post.is_wanted() and is_within_reach(conditions, post))
+  wanted_but_missed = past.count(post => post.is_wanted_by(conditions))
   Health {
     too_quiet: recent_matches < enough_recent_matches or wanted_but_missed > 0,
     too_noisy: 4 * not_useful > useful + not_useful,  // More than a quarter of the marked ones.
@@ -32,10 +31,4 @@ pub fn assess(conditions: [Condition], past: [PastPost]) -> Health {
     not_useful,
     wanted_but_missed,
   }
-}
-
-// Whether a post is kept out, but only by conditions that may be loosened.
-fn is_within_reach(conditions: [Condition], post: PastPost) -> Bool {
-  misses = missed(conditions, post.facts)
-  not misses.is_empty() and not misses.any(condition => condition.essential)
 }

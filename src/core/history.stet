@@ -1,6 +1,8 @@
 // What a buyer has made of the past posts.
 import json { Json }
+import ./conditions { Condition }
 import ./land { Facts }
+import ./nearness { distance }
 
 pub type Mark = useful | not_useful
 pub Mark is Json
@@ -16,9 +18,11 @@ pub data PastPost {
   is_covered: Bool = false,
 }
 
-// Whether a search should reach for this post. Without `is_covered`, a buyer's search for small
-// lots would be told to admit all that they liked in their search for farms.
-pub fn PastPost.is_wanted(self) -> Bool { @mark == :useful and not @is_covered }
+// Whether a search should reach for this post. Marks hold for all of a buyer's searches, so it has
+// to be as close to this one as a near miss, or a search for lots would be told to take farms.
+pub fn PastPost.is_wanted_by(self, conditions: [Condition]) -> Bool {
+  @mark == :useful and not @is_covered and distance(conditions, @facts) is not none
+}
 
 pub fn PastPost.is_unwanted(self) -> Bool { @mark == :not_useful }
 

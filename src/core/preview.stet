@@ -4,8 +4,8 @@ import codec
 import json { Json }
 import sha256
 import ./changes {
-  Change, keeps_essentials, loosens_no_essential, loosens_no_limit_far, meets_essentials,
-  subjects_changed, tell_all,
+  Change, keeps_essentials, keeps_limits_close, loosens_no_essential, loosens_no_limit_far,
+  meets_essentials, subjects_changed, tell_all,
 }
 import ./conditions { Condition, flaw, has_one_per_subject, makes_sense, matches }
 import ./history { PastPost, useful_parcels }
@@ -72,7 +72,7 @@ pub fn preview(before: [Condition], after: [Condition], past: [PastPost]) -> Pre
 
   differences = changes.between(before, after)
   if not 1 <= differences.size <= 2 or flaw(after) is not none { return none }
-  if not keeps_essentials(before, after) { return none }
+  if not keeps_essentials(before, after) or not keeps_limits_close(before, after) { return none }
 
   lost = matched_only_by(before, after, past)
   useful = useful_parcels(past)

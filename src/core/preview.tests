@@ -23,6 +23,18 @@ test "there's no preview of a change that loosens an essential or drops a useful
   expect preview(search(), [wish(:min_acres(10)), must(:max_price(499))], past()) is none
 }
 
+test "a limit may be loosened by exactly half, but not by more, and isn't dropped" {
+  (limit, half, beyond) = each(
+    (wish(:min_acres(100)), wish(:min_acres(50)), wish(:min_acres(49.99))),
+    (wish(:max_acres(2)), wish(:max_acres(3)), wish(:max_acres(3.01))),
+    (wish(:min_price(101)), wish(:min_price(51)), wish(:min_price(50))),
+    (wish(:max_price(101)), wish(:max_price(151)), wish(:max_price(152))),
+  )
+
+  expect preview([limit], [half], []) is not none
+  expect preview([limit], [beyond], []) is none and preview([limit], [], []) is none
+}
+
 test "a useful mark protects the parcel's other posts" {
   again = PastPost { ..posted("kept", lot(price: 800)), id: "again" }
   expect preview(search(), smaller_and_cheaper(), past() + [again]) is none

@@ -115,7 +115,7 @@ fn Judge.new(before: [Condition], past: [PastPost]) -> Judge {
     is_noisy: health.assess(before, past).too_noisy,
     matching: posts_where(past, post => matches(before, post.facts)),
     protected: posts_where(past, post => useful.has(post.parcel) and matches(before, post.facts)),
-    wanted_outside: posts_where(past, post => post.is_wanted() and not matches(before, post.facts)),
+    wanted_outside: posts_where(past, post => post.is_wanted_by(before)),
     unwanted_outside: posts_where(
       past,
       post => post.is_unwanted() and not matches(before, post.facts),
