@@ -3,7 +3,7 @@ import json
 import tasks
 import server/access_test { Customer }
 import server/request_search
-import server/scenarios { anonymous, day, kill, start, TestClient, wait }
+import server/scenarios { anonymous, day, kill, Reply, start, TestClient, wait }
 import server/two_worlds
 import ./model
 import ./scene {
@@ -215,6 +215,60 @@ test "of equally near posts that are sent at once, the newest are the near misse
     draw = "{save_search(ann)}/near-misses"
     _ = tasks.map_index(4, i => post(sam, Lot { parcel: "{i}", acres: 9.0 }))
     expect parcels(ann.post(draw, "")) == parcels(ann.get("/posts?limit=3"))
+  })
+}
+
+const up_to_500k = `[{"requires":{"max_price":500000}}]`
+
+fn ids(reply: Reply) -> List<Text> {
+  var found = List<Text>()
+  for i in 0..reply.int_at("items.size") { found.push(reply.text_at("items.{i}.id")) }
+  found
+}
+
+test "a parcel's old prices aren't near misses" {
+  falls_within_limit = each(false, true)
+  with_server(() => {
+    (sam, ann) = (hire_scout("sam"), hire_buyer("ann"))
+    draw = "{save_search(ann, up_to_500k)}/near-misses"
+    for price in [560_000, 540_000] { post(sam, Lot { parcel: "77-1", price }) }
+    third = post(sam, Lot { parcel: "77-1", price: 520_000 })
+    others = [
+      post(sam, Lot { parcel: "88-1", price: 600_000 }),
+      post(sam, Lot { parcel: "99-1", price: 700_000 }),
+    ]
+
+    if falls_within_limit {
+      fourth = post(sam, Lot { parcel: "77-1", price: 490_000 })
+      expect ids(ann.post(draw, "")) == others and ids(ann.get("/inbox")) == [fourth]
+    } else {
+      expect ids(ann.post(draw, "")) == [third, others[0], others[1]]
+    }
+  })
+}
+
+test "a parcel whose latest post is too far off gives no near miss, however it's spelled" {
+  with_server(() => {
+    (sam, ann) = (hire_scout("sam"), hire_buyer("ann"))
+    draw = "{save_search(ann, up_to_500k)}/near-misses"
+    post(sam, Lot { parcel: "77-1", price: 510_000 })
+    post(sam, Lot { parcel: "77 1", price: 900_000 })
+    expect parcels(ann.post(draw, "")) == ""
+  })
+}
+
+test "a parcel takes one of a search's places in a week, and its new price waits for the next" {
+  with_server(() => {
+    (sam, ann) = (hire_scout("sam"), hire_buyer("ann"))
+    draw = "{save_search(ann, up_to_500k)}/near-misses"
+    first = post(sam, Lot { parcel: "77-1", price: 560_000 })
+    expect ids(ann.post(draw, "")) == [first]
+    second = post(sam, Lot { parcel: "77-1", price: 540_000 })
+    expect ids(ann.post(draw, "")) == [first]
+
+    wait(day * 7)
+    expect ids(ann.post(draw, "")) == [second]
+    expect ids(ann.get("/near-misses")) == [second, first]
   })
 }
 
