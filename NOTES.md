@@ -25,6 +25,7 @@ The spec leaves these open. Each has the answer that the program gives today.
 6. A suggestion changes only one or two conditions, and only once I accept it.
 7. Nobody else can see or change my searches, my inbox or my marks.
 8. No suggestion loosens one of my limits by more than half, or drops one.
+9. I'm never given a new near miss whose parcel has been posted again since.
 
 ## Other rules
 - A post can't be edited or withdrawn. To correct one, a scout posts the parcel again.

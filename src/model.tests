@@ -126,6 +126,10 @@ type Market {
 
 fn Market.age(self, id: Str) -> Int { @now - @posted_at[id] }
 
+fn Market.is_latest(self, id: Str) -> Bool {
+  @lots.keys().last_where(other => is_same_parcel(@lots[other], @lots[id])) == id
+}
+
 fn Market.fitting_only(self, this: Search, other: Search) -> List<Text> {
   @lots.keys().filter(id => this.fits(@lots[id]) and not other.fits(@lots[id]))
 }
@@ -204,12 +208,15 @@ fn Buyer.draw(edit self, market: Market, path: Str) {
   search = @searches[path]
   near = market.lots.keys()
     .reversed()
+    .filter(id => market.is_latest(id))
     .filter(id => not @seen.has(id) and search.distance(market.lots[id]) is not none)
     .sorted_by(id => (market.age(id) > week, search.distance(market.lots[id]) else 0))
 
   reply = json.decode<Items>(@write("POST", "{path}/near-misses").body)
   edit this_week = @drawn.get_or_insert((path, market.now / week), [])
-  for id in near.first_items(3 - this_week.size) {
+  for id in near {
+    has_place = this_week.any(other => is_same_parcel(market.lots[other], market.lots[id]))
+    if has_place or this_week.size == 3 { continue }
     this_week.push(id)
     @seen.push(id)
     @near_misses.insert(0, id)

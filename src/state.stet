@@ -10,7 +10,7 @@ import ./core/conditions { Condition }
 import ./core/history { Mark }
 import ./core/land { Facts, parcel_key, ParcelNumber, Region }
 import ./stored {
-  changes_searches_fairly, delivers_new_matches, delivers_only_matches, owes_nothing,
+  changes_searches_fairly, delivers_new_matches, delivers_only_matches, draws_only_latest_posts, owes_nothing,
   searches_make_sense,
 }
 
@@ -189,6 +189,7 @@ pub State is saved_state.Stored {
       proved require if owes_nothing(before) { owes_nothing(after) }
       proved require if owes_nothing(before) { delivers_new_matches(before, after) }
       proved require delivers_only_matches(before, after)
+      proved require draws_only_latest_posts(before, after)
     }
   }
 }

@@ -109,6 +109,23 @@ pub spec fn delivers_only_matches(before: State, after: State) -> Bool {
   }
 }
 
+// Whether no later post in the region is of the same parcel. Ids are in the order of posting.
+pub spec fn is_latest(state: State, post: Text) -> Bool {
+  every other: Text {
+    if are_of_one_parcel(state, post, other) { other <= post }
+  }
+}
+
+// Whether each near miss that a change records is its parcel's latest post.
+pub spec fn draws_only_latest_posts(before: State, after: State) -> Bool {
+  every key: (Text, Text) {
+    if saved_sighting(after, key.0, key.1)?.channel == :near_miss
+        and not has_seen(before, key.0, key.1) {
+      is_latest(after, key.1)
+    }
+  }
+}
+
 // Whether this buyer is shown these posts, and nobody is shown anything else.
 pub spec fn adds_just(posts: [Text], buyer: Text, before: State, after: State) -> Bool {
   every key: (Text, Text) {
