@@ -11,7 +11,6 @@ The spec leaves these open. Each has the answer that the program gives today.
 - **Is it private that some buyer is at work?** Not entirely. Ids that are made in the same millisecond count upward, so a gap between two can show that someone saved a search, accepted a change or drew some near misses just then. It doesn't show who, or what they search for, or whether a post matched.
 - **May a scout learn from timing whether a post matched?** Today they can. A post that matches takes a few microseconds longer, which showed over 4,000 posts sent from the server's own machine. Each such trial that matches lands in the buyer's inbox. Hiding it would mean delivering after the reply, and not in the same write.
 - **Do a parcel number's separators and leading zeros count?** Separators don't, and zeros do. So `12-3` and `1-23` are one parcel, and a useful mark on one blocks suggestions that drop the other. `042-117` and `42-117` are two, so a suggestion may drop one though the other is useful. The right rule depends on the counties.
-- **Does a parcel's new post replace its old ones?** No. So a week's three near misses can be three old prices of one parcel, even one that's now in the inbox. The alternative is to draw only each parcel's latest post.
 - **Should a quiet search get a suggestion before anything is marked useful?** It doesn't. If no post is within 50% of its limits, it gets no near misses either, and just stays `too_quiet`. The alternative is to suggest the least loosening that matches a few recent posts.
 - **Must a helpful change always be found?** Not where over 32 marked values lie on one side of a limit, since only some are tried. With 70 wanted sizes, of which just one was worth reaching for, nothing was offered. Trying them all would need a different search.
 - **What happens once a region has 50,000 posts?** It takes no more from anyone, for good, and one scout's runaway import can fill it. The alternative is to let an admin withdraw posts, or to retire old ones.
@@ -36,6 +35,8 @@ The spec leaves these open. Each has the answer that the program gives today.
 - Marks, and what has been seen, belong to the buyer. They hold for all of that buyer's searches, and outlast them.
 - A post stays in the inbox even if a change stops it from matching.
 - A near miss is an unseen post that fails one or two conditions, none essential, and is within 50% of each limit that it misses. Posts of the last seven days come first, then the nearest, then the newest. The wrong zoning or a missing utility counts as 25% off, and each other gap is rounded up to a hundredth of a percent.
+- Only a parcel's latest post in its region, by order of posting, can be drawn. If that post matches, was seen or is too far off, the parcel gives no near miss. Delivery, matches and a suggestion's lists cover every post.
+- A parcel takes at most one of a search's three places in a week. A near miss stays in its lists, and counts as seen, even once its parcel is posted again.
 - A week starts on Monday, in UTC. Near misses are drawn when the buyer asks, and a week's unused ones don't carry over.
 - A post is *wanted* by a search if it's marked useful, none of the buyer's searches matches it, and it's as close to that search as a near miss has to be, however the buyer first saw it. A useful mark protects its parcel, wanted or not. A post is *unwanted* if it's marked not useful.
 - A search is too quiet if it matches under four posts of the last four weeks, or misses a post that it wants. It's too noisy if over a quarter of its marked matches are unwanted.

@@ -42,7 +42,7 @@ api $ann POST $search/suggestions/$(api $ann GET $search/suggestions | first id)
 | `POST /searches` | buyer | Saves a search, and delivers its past matches |
 | `GET /searches`, `GET` or `DELETE /searches/:id` | buyer | Their own searches |
 | `GET /searches/:id/matches` | buyer | Every post that it matches now |
-| `POST /searches/:id/near-misses` | buyer | This week's near misses, up to three |
+| `POST /searches/:id/near-misses` | buyer | This week's near misses, up to three, each of a different parcel |
 | `GET /inbox`, `/near-misses` | buyer | What they've been shown, latest first |
 | `PUT` or `DELETE /marks/:id` | buyer | Marks a post that they were shown `useful` or `not_useful`, or clears that |
 | `GET /searches/:id/suggestions` | buyer | Its `health`, and up to five suggestions, each with its `changes` and the posts `gained` and `lost` |
@@ -60,6 +60,7 @@ Every suggestion goes through one function, in src/core/preview.stet, when it's 
 **Proved of every route,** including any that's added later (src/state.stet and src/stored.stet)
 - A post that matches one of a buyer's searches is put in their inbox by the same write that makes it match, unless they've already seen it. Nothing else is put there.
 - The record that a buyer was shown a post is never replaced or removed. To deliver a post is to add that record, so none is delivered twice.
+- When a post is recorded as a near miss, no post of its parcel in that region has a later id.
 - A saved search keeps its region, and only one or two of its conditions change at a time. No limit is dropped, or loosened by more than half of its value. No essential condition is loosened, even for a parcel that's yet to be posted, and no post of a parcel that its buyer marked useful stops matching.
 - Only its buyer changes a search or a mark, only an admin sets roles, only a scout posts, and a post never changes.
 
@@ -76,7 +77,7 @@ Every suggestion goes through one function, in src/core/preview.stet, when it's 
 - Looking up a search gives the same answer or refusal whatever other buyers have saved. The history that suggestions and health are worked out from doesn't depend on other buyers' marks.
 
 **Where the proofs stop**
-- They take the store's word for what it does.
+- They take the store's word for what it does, and for its ids being in the order of posting.
 - They assume that two different suggestions never share an id. An id is a hash of the conditions, changes and lists, which is only tested.
 - They're about data that only these routes have written, starting from a new server. Nothing checks data from elsewhere for undelivered matches, or for conditions that repeat or contradict each other.
 - They share with the code its meaning of a condition, its kinds of condition, and its test of which parcel numbers are the same.
@@ -92,7 +93,7 @@ Every suggestion goes through one function, in src/core/preview.stet, when it's 
 - That a search changes only when its buyer accepts a suggestion, and that a suggestion which is still on offer can be accepted.
 - Delivery and acceptance through races, crashes and disk faults.
 - That helpful suggestions are found at all, which is compared with brute force on small cases. Marks on posts that another condition keeps out are tested to make it no worse, and useful posts that are too far off to make no difference.
-- A search's health, which posts it wants, and which near misses are picked each week.
+- A search's health, which posts it wants, and which near misses are picked each week, including that a parcel takes just one of a search's places.
 - That no other reply gives away what a buyer searches for, sees or marks. NOTES.md says what ids, and the time that a reply takes, can show.
 
 src/model.tests plays random histories against a plain model. Two buyers save and delete searches, set and clear marks, and accept or put off suggestions, with pauses from a day to over a year. It compares their inboxes, searches, near misses, health and acceptances, checks each suggestion's lists, and retries each of their writes.

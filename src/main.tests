@@ -272,6 +272,19 @@ test "a parcel takes one of a search's places in a week, and its new price waits
   })
 }
 
+test "a parcel's place is taken only in that search, and another region's post doesn't replace it" {
+  with_server(() => {
+    (sam, ann) = (hire_scout("sam"), hire_buyer("ann"))
+    (one, other) = (save_search(ann, up_to_500k), save_search(ann, up_to_500k))
+    post(sam, Lot { parcel: "77-1", price: 560_000 })
+    expect parcels(ann.post("{one}/near-misses", "")) == "77-1"
+    post(sam, Lot { parcel: "77 1", price: 540_000 })
+    post(sam, Lot { parcel: "771", price: 520_000, region: "south" })
+    expect parcels(ann.post("{one}/near-misses", "")) == "77-1"
+    expect parcels(ann.post("{other}/near-misses", "")) == "77 1"
+  })
+}
+
 // Saves a search that's too quiet, and returns its path. It misses "wanted", a near miss that the
 // buyer found useful, and "unseen", which they've never been shown.
 fn quiet_search(scout: TestClient, buyer: TestClient) -> Text {

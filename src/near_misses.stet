@@ -5,11 +5,13 @@ import time
 import server/http { Request, Response, SignedIn }
 import server/verbs { Verbs }
 import ./access { Buyer }
+import ./core/land { parcel_key }
 import ./core/nearness { Unseen }
 import ./delivery
 import ./inbox { SeenPost }
 import ./paging { Listing, Paging }
 import ./state { database, Search, State, week_of, weekly_near_misses }
+import ./stored { is_latest }
 
 pub fn add_routes(edit router: http.Router<Text>) {
   router.write("POST /searches/:id/near-misses", draw)
@@ -25,9 +27,11 @@ fn draw(caller: SignedIn<Text>, request: Request, id: Str) -> Response {
     buyer = access.writing_buyer(state, tx)
     search = buyer.search(state, id)
     week = week_of(tx.now)
-    room = weekly_near_misses - state.sightings.count_by(it => it.week, (id, week))
+    placed = state.sightings.all_with_key(it => it.week, (id, week)).map(row => row.key().1)
+    room = weekly_near_misses - placed.size
     if room > 0 {
-      for post in nearness.nearest(search.conditions, unseen(state, buyer, search, tx.now), room) {
+      posts = drawable(state, buyer, search, placed, tx.now)
+      for post in nearness.nearest(search.conditions, posts, room) {
         delivery.show_once(edit state, buyer.id(), post, delivery.sighting(edit tx, :near_miss, id))
       }
     }
@@ -41,16 +45,37 @@ fn draw(caller: SignedIn<Text>, request: Request, id: Str) -> Response {
   })
 }
 
-// Returns the region's posts that the buyer hasn't been shown, oldest first.
-fn unseen(state: State, buyer: Buyer, search: Search, now: Moment) -> List<Unseen> {
-  var found = List<Unseen>()
-  for row in state.posts.all_with_key(it => it.region, search.region) {
-    if state.sightings.has(buyer.key(row.key())) { continue }
-    post = row.value()
-    found.push(Unseen { id: row.key(), facts: post.facts, age: now - post.posted_at })
+// Returns each parcel's latest post in the region, oldest first. It leaves out those that the buyer
+// has been shown, and the parcels of the posts that are already `placed` in this week's list.
+fn drawable(
+  state: State,
+  buyer: Buyer,
+  search: Search,
+  placed: [Text],
+  now: Moment,
+) -> List<Unseen> {
+  claim every post in result { is_latest(state, post.id) }
+
+  ids = state.posts.all_with_key(it => it.region, search.region).keys()
+  var passed = Set.of(placed.map(id => parcel_of(state, id))), found = List<Unseen>()
+  for at, id in reverse ids {
+    invariant every later in ids[at..] {
+      state.posts.row(later) is some(other) and passed.has(parcel_key(other.parcel))
+    }
+
+    post = state.posts.get(id) else panic("posts are never removed")
+    is_first_met = passed.add(parcel_key(post.parcel))
+    if is_first_met and not state.sightings.has(buyer.key(id)) {
+      found.push(Unseen { id, facts: post.facts, age: now - post.posted_at })
+    }
   }
 
+  found.reverse()
   found
+}
+
+fn parcel_of(state: State, id: Str) -> List<u8> {
+  state.posts.read(id, post => parcel_key(post.parcel)) else panic("posts are never removed")
 }
 
 fn list(caller: SignedIn<Text>, request: Request, wanted: Paging) -> Listing<SeenPost> {

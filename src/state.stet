@@ -10,8 +10,8 @@ import ./core/conditions { Condition }
 import ./core/history { Mark }
 import ./core/land { Facts, parcel_key, ParcelNumber, Region }
 import ./stored {
-  changes_searches_fairly, delivers_new_matches, delivers_only_matches, draws_only_latest_posts, owes_nothing,
-  searches_make_sense,
+  changes_searches_fairly, delivers_new_matches, delivers_only_matches, draws_only_latest_posts,
+  owes_nothing, searches_make_sense,
 }
 
 pub const admin_role = 1

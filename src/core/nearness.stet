@@ -53,6 +53,9 @@ pub data Unseen { id: Text, facts: Facts, age: Duration }
 // posted, which their ages don't always show.
 pub fn nearest(conditions: [Condition], posts: [Unseen], count: Size) -> List<Text> {
   claim result.size <= count
+  claim every id in result {
+    any post in posts { post.id == id }
+  }
 
   var ranked = List<(Bool, Int, Int, Text)>()
   for at, post in posts {
