@@ -285,6 +285,20 @@ test "a parcel's place is taken only in that search, and another region's post d
   })
 }
 
+test "one buyer's near miss can still reach another's inbox" {
+  with_server(() => {
+    (sam, ann, bob) = (hire_scout("sam"), hire_buyer("ann"), hire_buyer("bob"))
+    draw = "{save_search(ann, up_to_500k)}/near-misses"
+    save_search(bob, up_to_500k)
+    post(sam, Lot { parcel: "A", price: 520_000 })
+    expect parcels(ann.post(draw, "")) == "A"
+    expect parcels(bob.get("/near-misses")) == ""
+
+    save_search(bob, `[{"requires":{"max_price":600000}}]`)
+    expect parcels(bob.get("/inbox")) == "A"
+  })
+}
+
 // Saves a search that's too quiet, and returns its path. It misses "wanted", a near miss that the
 // buyer found useful, and "unseen", which they've never been shown.
 fn quiet_search(scout: TestClient, buyer: TestClient) -> Text {

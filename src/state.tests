@@ -103,6 +103,12 @@ test "a post goes to the inbox only if it matches the buyer's search" {
   expect not is_allowed(searching(), "sam", state => put_sighting(edit state, "missing"))
 }
 
+test "only its buyer records a near miss" {
+  user = each("ann", "bo", "sam", "admin", "")
+  is_recorded = is_allowed(searching(), user, state => put_sighting(edit state, "dear", :near_miss))
+  expect is_recorded == (user == "ann")
+}
+
 fn put_mark(edit state: State, post: Str, mark: Mark = :useful) {
   state.marks.put(("ann", post), Private("ann", mark))
 }
