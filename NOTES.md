@@ -25,6 +25,7 @@ The spec leaves these open. Each has the answer that the program gives today.
 7. Nobody else can see or change my searches, my inbox or my marks.
 8. No suggestion loosens one of my limits by more than half, or drops one.
 9. I'm never given a new near miss whose parcel has been posted again since.
+10. Only my own request can make a post my near miss.
 
 ## Other rules
 - A post can't be edited or withdrawn. To correct one, a scout posts the parcel again.

@@ -62,7 +62,7 @@ Every suggestion goes through one function, in src/core/preview.stet, when it's 
 - The record that a buyer was shown a post is never replaced or removed. To deliver a post is to add that record, so none is delivered twice.
 - When a post is recorded as a near miss, no post of its parcel in that region has a later id.
 - A saved search keeps its region, and only one or two of its conditions change at a time. No limit is dropped, or loosened by more than half of its value. No essential condition is loosened, even for a parcel that's yet to be posted, and no post of a parcel that its buyer marked useful stops matching.
-- Only its buyer changes a search or a mark, only an admin sets roles, only a scout posts, and a post never changes.
+- Only its buyer changes a search or a mark or records a near miss, only an admin sets roles, only a scout posts, and a post never changes.
 
 **Proved of suggestions** (src/suggestions.stet and src/core/)
 - Of all the region's stored posts, however old, a suggestion lists exactly those that start matching and those that stop, each once.

@@ -153,6 +153,15 @@ pub State is saved_state.Stored {
     kept_shown_once = tx.keeps_rule("a buyer is shown a post only once", shown_once)
     proved require kept_shown_once
 
+    // A near miss never reaches the inbox, so someone else's request may only deliver a post.
+    own_near_misses = sightings.all_changes(before.sightings, ((buyer, _), _, stored) => {
+      row = stored else return true  // The rule above refuses a removal.
+      buyer == tx.user_id or row.read(private_rows.read_as(row.owner))?.channel == :inbox
+    })
+
+    kept_own_near_misses = tx.keeps_rule("only its buyer records a near miss", own_near_misses)
+    proved require kept_own_near_misses
+
     only_matches = sightings.all_changes(before.sightings, ((buyer, post_id), _, stored) => {
       reader = private_rows.read_as(buyer)
       sighting = stored?.read(reader) else return false
