@@ -8,12 +8,6 @@ The spec leaves these open. Each has the answer that the program gives today.
 - **May an essential condition be tightened?** Yes, and it stays essential at its new value.
 - **What makes a buyer regional?** Each search names one region, which no suggestion changes. Any buyer may search any region.
 - **Who says who is a scout or a buyer?** An admin. One server is one homebuilder.
-- **Is it private that some buyer is at work?** Not entirely. Ids that are made in the same millisecond count upward, so a gap between two can show that someone saved a search, accepted a change or drew some near misses just then. It doesn't show who, or what they search for, or whether a post matched.
-- **May a scout learn from timing whether a post matched?** Today they can. A post that matches takes a few microseconds longer, which showed over 4,000 posts sent from the server's own machine. Each such trial that matches lands in the buyer's inbox. Hiding it would mean delivering after the reply, and not in the same write.
-- **Do a parcel number's separators and leading zeros count?** Separators don't, and zeros do. So `12-3` and `1-23` are one parcel, and a useful mark on one blocks suggestions that drop the other. `042-117` and `42-117` are two, so a suggestion may drop one though the other is useful. The right rule depends on the counties.
-- **Should a quiet search get a suggestion before anything is marked useful?** It doesn't. If no post is within 50% of its limits, it gets no near misses either, and just stays `too_quiet`. The alternative is to suggest the least loosening that matches a few recent posts.
-- **Must a helpful change always be found?** Not where over 32 marked values lie on one side of a limit, since only some are tried. With 70 wanted sizes, of which just one was worth reaching for, nothing was offered. Trying them all would need a different search.
-- **What happens once a region has 50,000 posts?** It takes no more from anyone, for good, and one scout's runaway import can fill it. The alternative is to let an admin withdraw posts, or to retire old ones.
 
 ## Rules that must always hold
 1. A suggestion lists exactly the past posts that it would add and remove, and what I accept is what I was shown.
@@ -29,7 +23,6 @@ The spec leaves these open. Each has the answer that the program gives today.
 
 ## Other rules
 - A post can't be edited or withdrawn. To correct one, a scout posts the parcel again.
-- Posts in a region are of the same parcel if their numbers have the same letters and digits, whatever the case.
 - A region is any name of lower-case letters, digits and hyphens.
 - A limit includes its own value. A search has at most one condition of each kind, or for each utility, and no minimum above its maximum.
 - A search changes only by an accepted suggestion. To rewrite one, the buyer saves another and deletes the first.
@@ -41,8 +34,10 @@ The spec leaves these open. Each has the answer that the program gives today.
 - A week starts on Monday, in UTC. Near misses are drawn when the buyer asks, and a week's unused ones don't carry over.
 - A post is *wanted* by a search if it's marked useful, none of the buyer's searches matches it, and it's as close to that search as a near miss has to be, however the buyer first saw it. A useful mark protects its parcel, wanted or not. A post is *unwanted* if it's marked not useful.
 - A search is too quiet if it matches under four posts of the last four weeks, or misses a post that it wants. It's too noisy if over a quarter of its marked matches are unwanted.
-- A suggestion has to admit a wanted post, or remove an unwanted one from a noisy search. Together those have to outnumber the unwanted posts that it admits, and some past post has to match afterward. So a quiet search gets no suggestion until a near miss is marked useful.
+- A suggestion has to admit a wanted post, or remove an unwanted one from a noisy search. Together those have to outnumber the unwanted posts that it admits, and some past post has to match afterward. So a search that's only too quiet gets no suggestion until a post that's near it is marked useful. If no post is near it, it gets no near misses either, and just stays `too_quiet`.
 - Suggestions are ranked by that margin, then by losing fewer other posts, changing fewer conditions and gaining fewer other posts. A change to two conditions is offered only if it outranks the best change to each.
-- A suggestion may add a condition, change the zonings or drop a utility. It moves a limit just far enough to admit or shut out a marked post, and may loosen it by exactly half of its present value, and at most 32 values are tried in each direction. They come only from posts that meet the conditions which that suggestion leaves alone.
+- A suggestion may add a condition, change the zonings or drop a utility. It moves a limit just far enough to admit or shut out a marked post, and may loosen it by exactly half of its present value.
 - Someone who loses the buyer's role can't read their rows, but their searches go on collecting posts in case they get it back. Accounts aren't deleted.
-- A region or a scout can have 50,000 posts, and a buyer 100 searches. One more gets 409. A note can have 2,000 bytes, a search's name 200, and a region or a parcel number 60.
+- A region or a scout can have 50,000 posts, and a buyer 100 searches. One more gets 409. Posts are never retired, so a full region stays full, even if one scout filled it. A note can have 2,000 bytes, a search's name 200, and a region or a parcel number 60.
+- Ids that are made in the same millisecond count upward, so a gap between two can show that someone saved a search, accepted a change or drew some near misses just then. It doesn't show who, or what they search for, or whether a post matched.
+- A post that matches a search takes a few microseconds longer to save, so a scout who times thousands of posts can tell whether they matched. Each one that matches lands in the buyer's inbox.

@@ -53,6 +53,10 @@ A list that has a `next` takes `?limit=` and `?from=`. Send an `idempotency-key`
 
 A condition `requires` one of `min_acres`, `max_acres`, `min_price`, `max_price`, `zoning` (a list, of which the parcel needs one) or `utility`. Acres have two decimal places, and prices are whole dollars. Zonings are `residential`, `multifamily`, `mixed_use`, `agricultural`, `commercial`, `industrial` and `unzoned`. Utilities are `water`, `sewer`, `power` and `gas`.
 
+Two posts in a region are of the same parcel if their numbers have the same letters and digits, in the same order. Capitals and separators don't count, and leading zeros do. So `12-3` and `1-23` are one parcel, and `042-117` and `42-117` are two.
+
+To find a suggestion, at most 32 values of a limit are tried in each direction. They come from the marked posts that meet the conditions which that suggestion leaves alone. If there are more, an even spread of them is tried, so a helpful change can be missed.
+
 ## What's proved, and what isn't
 
 Every suggestion goes through one function, in src/core/preview.stet, when it's shown and again when it's accepted. That function checks the change on every call, and refuses an unsafe one. The code that looks for changes isn't proved, and its request fails if it proposes one that's refused.
