@@ -22,7 +22,7 @@ pub SeenPost is Json { writes_null = true }
 pub fn view(state: State, buyer: Buyer, id: Str, sighting: Sighting) -> SeenPost {
   post = state.posts.get(id) else panic("posts are never removed")
   SeenPost {
-    post: Flat(posts.view(id, post)),
+    post: Flat(posts.view(state, id, post)),
     search: sighting.search,
     shown_at: sighting.at,
     mark: buyer.mark(state, id),

@@ -7,7 +7,7 @@ import server/scenarios { anonymous, day, kill, Reply, start, TestClient, wait }
 import server/two_worlds
 import ./model
 import ./scene {
-  admin_settings, hire_buyer, hire_scout, log_in, Lot, mark, parcels, post, save_search,
+  admin_settings, column, hire_buyer, hire_scout, log_in, Lot, mark, parcels, post, save_search,
   search_body, set_roles, sign_up,
 }
 
@@ -490,6 +490,39 @@ test "a retried acceptance gets its first reply, even once the search is deleted
     again = retrying.post(offer, "")
     expect again.status() == 200 and again.body == first.body
     expect ann.post(offer, "").status() == 404
+  })
+}
+
+test "a post is replaced by a later one of its parcel in its region, however that's spelled" {
+  with_server(() => {
+    (sam, ann) = (hire_scout("sam"), hire_buyer("ann"))
+    search = save_search(ann)
+    first = post(sam, Lot { parcel: "7-A" })
+    longer = post(sam, Lot { parcel: "7-A1" })
+    post(sam, Lot { parcel: "7a", region: "south" })
+    expect column(ann.get("/inbox"), "standing") == "current current"
+
+    post(sam, Lot { parcel: "7-A", acres: 1.0 })
+    posted = sam.post("/posts", json.encode(Lot { parcel: "7 a" }))
+    last = posted.text_at("id")
+    expect posted.text_at("standing") == "current" and posted.text_at("latest") == last
+    expect sam.get("/posts/{first}").text_at("standing") == "replaced"
+    expect column(sam.get("/posts"), "standing") == "current replaced current current replaced"
+    for list in [ann.get("/inbox"), ann.get("{search}/matches")] {
+      expect column(list, "standing") == "current current replaced"
+      expect column(list, "latest") == "{last} {longer} {last}"
+    }
+  })
+}
+
+test "a suggestion lists replaced posts, and says that they are" {
+  with_server(() => {
+    (sam, ann) = (hire_scout("sam"), hire_buyer("ann"))
+    search = quiet_search(sam, ann)
+    post(sam, Lot { parcel: "wanted", acres: 1.0 })
+    advice = ann.get("{search}/suggestions")
+    expect column(advice, "standing", "suggestions.0.gained") == "replaced current"
+    expect not advice.contains("latest")
   })
 }
 

@@ -74,7 +74,7 @@ fn drawable(
   found
 }
 
-fn parcel_of(state: State, id: Str) -> List<u8> {
+fn parcel_of(state: State, id: Str) -> Text {
   state.posts.read(id, post => parcel_key(post.parcel)) else panic("posts are never removed")
 }
 

@@ -6,9 +6,10 @@ import server/http { Created, Reply, Request, Response, SignedIn }
 import server/verbs { Verbs }
 import ./access
 import ./core/land { Acres, Dollars, Facts, ParcelNumber, Region, Utility, Zoning }
+import ./core/standing { Standing }
 import ./delivery
 import ./paging { Listing, Paging, listing }
-import ./state { database, Note, Post }
+import ./state { database, Note, Post, State }
 
 pub fn add_routes(edit router: http.Router<Text>) {
   router.write("POST /posts", create)
@@ -23,13 +24,24 @@ pub data PostView {
   facts: Flat<Facts>,
   note: Text,
   posted_at: Moment,
+  standing: Standing,
+  latest: Text,
 }
 
 pub PostView is Json
 
-pub fn view(id: Str, post: Post) -> PostView {
+pub fn view(state: State, id: Str, post: Post) -> PostView {
   Post { region, parcel, facts, note, posted_at, .. } = post
-  PostView { id, region, parcel, facts: Flat(facts), note, posted_at }
+  PostView {
+    id,
+    region,
+    parcel,
+    facts: Flat(facts),
+    note,
+    posted_at,
+    standing: state.standing(id, post),
+    latest: state.latest_of(post),
+  }
 }
 
 data NewPost is Json {
@@ -52,22 +64,21 @@ fn create(caller: SignedIn<Text>, request: Request, new: NewPost) -> Response {
     id = tx.new_id()
     state.posts.insert(id, post)
     delivery.deliver_post(edit state, id, post)
-    Created(view(id, post)).respond()
+    Created(view(state, id, post)).respond()
   })
 }
 
 fn list(caller: SignedIn<Text>, request: Request, wanted: Paging) -> Listing<PostView> {
   database.read(request, state => {
     access.permit_employee(state, caller.id)
-    listing(
-      state.posts.all().reversed().page(wanted.from, wanted.limit, (id, post) => view(id, post))
-    )
+    rows = state.posts.all().reversed()
+    listing(rows.page(wanted.from, wanted.limit, (id, post) => view(state, id, post)))
   })
 }
 
 fn show(caller: SignedIn<Text>, request: Request, id: Str) -> PostView {
   database.read(request, state => {
     access.permit_employee(state, caller.id)
-    view(id, error.found(state.posts.get(id)))
+    view(state, id, error.found(state.posts.get(id)))
   })
 }

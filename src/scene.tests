@@ -49,12 +49,14 @@ pub fn post(scout: TestClient, lot: Lot) -> ignorable Text {
   reply.text_at("id")
 }
 
-// Returns the parcel numbers in a reply's list of posts, with spaces between them.
-pub fn parcels(reply: Reply, list: Str = "items") -> Text {
-  var numbers = List<Text>()
-  for i in 0..reply.int_at("{list}.size") { numbers.push(reply.text_at("{list}.{i}.parcel")) }
-  numbers.join(" ")
+// Returns one field of each post in a reply's list, with spaces between them.
+pub fn column(reply: Reply, field: Str, list: Str = "items") -> Text {
+  var values = List<Text>()
+  for i in 0..reply.int_at("{list}.size") { values.push(reply.text_at("{list}.{i}.{field}")) }
+  values.join(" ")
 }
+
+pub fn parcels(reply: Reply, list: Str = "items") -> Text { column(reply, "parcel", list) }
 
 // At least 10 acres, for at most $800,000. Water is essential.
 const usual_conditions = `[{"requires":{"min_acres":10}},{"requires":{"max_price":800000}},`

@@ -68,7 +68,7 @@ fn list_matches(
     search = access.reading_buyer(state, caller).search(state, id)
     rows = state.posts.all_with_key(it => it.region, search.region).reversed()
     listing(rows.page<PostView>(wanted.from, wanted.limit, (post_id, post) => {
-      if search.matches(post) { posts.view(post_id, post) } else { none }
+      if search.matches(post) { posts.view(state, post_id, post) } else { none }
     }))
   })
 }

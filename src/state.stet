@@ -9,6 +9,7 @@ import ./core/changes { keeps_essentials }
 import ./core/conditions { Condition }
 import ./core/history { Mark }
 import ./core/land { Facts, parcel_key, ParcelNumber, Region }
+import ./core/standing { Standing }
 import ./stored {
   changes_searches_fairly, delivers_new_matches, delivers_only_matches, draws_only_latest_posts,
   owes_nothing, searches_make_sense,
@@ -35,12 +36,19 @@ pub data Post {
   note: Note,
 }
 
-pub data PostIndexes { region: store.Index<Text>, scout: store.Index<Text> }
+pub fn Post.parcel_in_region(self) -> (Text, Text) { (@region, parcel_key(@parcel)) }
+
+pub data PostIndexes {
+  region: store.Index<Text>,
+  scout: store.Index<Text>,
+  parcel: store.Index<(Text, Text)>,
+}
 
 pub PostIndexes is store.Indexes<Text, Post> {
   fn add_keys(edit self, _id: Text, post: Post) {
     @region.add(post.region)
     @scout.add(post.scout)
+    @parcel.add(post.parcel_in_region())
   }
 }
 
@@ -99,6 +107,18 @@ pub const database = saved_state.Database<State>.new()
 
 pub fn State.roles_of(self, member: Str) -> Roles {
   @roles.get(member) else Roles { scout: false, buyer: false }
+}
+
+// Returns the id of the latest post of this post's parcel. Ids are in the order of posting.
+pub fn State.latest_of(self, post: Post) -> Text {
+  ids = @posts.all_with_key(it => it.parcel, post.parcel_in_region()).reversed().limit(1).keys()
+  ids.first() else panic("a stored post is one of its parcel's")
+}
+
+// That a post is replaced isn't stored, but read from the index, so it can't be out of date.
+pub fn State.standing(self, id: Str, post: Post) -> Standing {
+  later = @posts.all_with_key(it => it.parcel, post.parcel_in_region()).after(id)
+  if later.count() > 0 { :replaced } else { :current }
 }
 
 pub State is saved_state.Stored {
@@ -206,7 +226,7 @@ pub State is saved_state.Stored {
 // Returns whether a change to a search stops any post of a useful parcel from matching. It reads
 // the tables itself, so that a slip in gathering the posts for a preview isn't repeated here.
 fn State.drops_useful_parcel(self, reader: Reader, was: Search, now: Search) -> Bool {
-  var useful = Set<List<u8>>()
+  var useful = Set<Text>()
   for row in @marks.all().under(reader.owner) {
     if row.value().read(reader) is not some(:useful) { continue }
     post = @posts.get(row.key().1) else panic("posts are never removed")

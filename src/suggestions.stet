@@ -13,6 +13,7 @@ import ./core/health { Health }
 import ./core/history { Mark, PastPost }
 import ./core/land { Facts }
 import ./core/preview { Preview, Promise }
+import ./core/standing { Standing }
 import ./core/suggest
 import ./delivery
 import ./searches { SearchView }
@@ -74,17 +75,29 @@ fn past_post(state: State, buyer: Buyer, saved: [Search], id: Str, now: Moment) 
 }
 
 // These lists aren't in pages, so they leave out the scout's note.
-data ListedPost { id: Text, parcel: Text, facts: Flat<Facts>, mark: Mark?, seen: Bool }
+data ListedPost {
+  id: Text,
+  parcel: Text,
+  facts: Flat<Facts>,
+  standing: Standing,
+  mark: Mark?,
+  seen: Bool,
+}
+
 ListedPost is Json { writes_null = true }
 
 fn listed(state: State, buyer: Buyer, post: PastPost) -> ListedPost {
   claim result.id == post.id
 
+  (parcel, standing) = state.posts.read(
+    post.id,
+    stored => (stored.parcel, state.standing(post.id, stored)),
+  ) else panic("posts are never removed")
   ListedPost {
     id: post.id,
-    parcel: state.posts.read(post.id, stored => stored.parcel)
-      else panic("posts are never removed"),
+    parcel,
     facts: Flat(post.facts),
+    standing,
     mark: post.mark,
     seen: state.sightings.has(buyer.key(post.id)),
   }

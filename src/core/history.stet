@@ -10,7 +10,7 @@ pub Mark is Json
 // One post in a search's region.
 pub data PastPost {
   id: Text,
-  parcel: List<u8>,  // its `land.parcel_key`
+  parcel: Text,  // its `land.parcel_key`
   facts: Facts,
   mark: Mark? = none,
   age: Duration = 0s,
@@ -27,7 +27,7 @@ pub fn PastPost.is_wanted_by(self, conditions: [Condition]) -> Bool {
 pub fn PastPost.is_unwanted(self) -> Bool { @mark == :not_useful }
 
 // Returns the parcels that no suggestion may drop, which have a useful mark on any of their posts.
-pub fn useful_parcels(past: [PastPost]) -> Set<List<u8>> {
+pub fn useful_parcels(past: [PastPost]) -> Set<Text> {
   claim every post in past {
     if post.mark == :useful { result.has(post.parcel) }
   }

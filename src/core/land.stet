@@ -41,7 +41,9 @@ fn is_letter_or_digit(byte: u8) -> Bool { byte.is_letter() or byte.is_digit() }
 
 // Two posts in a region are of the same parcel if their numbers have the same key, since scouts
 // differ in their capitals and punctuation.
-pub fn parcel_key(number: Str) -> List<u8> { number.bytes.filter(is_letter_or_digit).lower_ascii() }
+pub fn parcel_key(number: Str) -> Text {
+  number.bytes.filter(is_letter_or_digit).lower_ascii().utf8_lossy()
+}
 
 expect parcel_key("042-117-A") == parcel_key("042 117a")
 expect parcel_key("042-117-A") != parcel_key("042-117-B")

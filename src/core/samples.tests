@@ -18,7 +18,7 @@ pub fn must(take requires: Requirement) -> Condition { Condition { requires, ess
 
 // A post whose parcel has no other.
 pub fn posted(id: Str, take facts: Facts, mark: Mark? = none) -> PastPost {
-  PastPost { id, parcel: id.bytes, facts, mark }
+  PastPost { id, parcel: id, facts, mark }
 }
 
 pub fn ids(posts: [PastPost]) -> Text { posts.map(post => post.id).join(" ") }
