@@ -3,7 +3,9 @@ import server/private_rows { Private }
 import server/saved_state { Tx }
 import ./access
 import ./state { Channel, Post, Search, Sighting, State }
-import ./stored { adds_just, fits, has_seen, only_fills_inboxes, saved_search, saved_sighting }
+import ./stored {
+  adds_just, fits, has_seen, is_current, only_fills_inboxes, saved_search, saved_sighting,
+}
 
 pub fn sighting(edit tx: Tx, channel: Channel, search: Str) -> Sighting {
   Sighting { channel, search, at: tx.now, order: tx.new_id() }
@@ -27,6 +29,7 @@ pub fn show_once(edit state: State, buyer: Str, post: Str, how: Sighting) -> ign
 // how many searches had matched.
 pub fn deliver_post(edit state: State, id: Str, post: Post) {
   proved require state.posts.row(id) == post
+  require state.standing(id, post) is :current
 
   claim only_fills_inboxes(old state, state)
   claim every key: (Text, Text) {
@@ -41,8 +44,8 @@ pub fn deliver_post(edit state: State, id: Str, post: Post) {
   }
 }
 
-// Delivers the past posts that a new or changed search matches, apart from those that its buyer has
-// seen. Returns the ids of the ones that it delivered.
+// Delivers the current posts that a new or changed search matches, apart from those that its buyer
+// has seen. Returns the ids of the ones that it delivered.
 pub fn catch_up(edit state: State, edit tx: Tx, id: Str, search: Search) -> ignorable List<Text> {
   proved require saved_search(state, tx.user_id, id) == search
 
@@ -50,6 +53,7 @@ pub fn catch_up(edit state: State, edit tx: Tx, id: Str, search: Search) -> igno
   claim every post: Text {
     result.has(post)
       == (fits(state, post, search.region, search.conditions)
+        and is_current(state, post)
         and not has_seen(old state, tx.user_id, post))
   }
 
@@ -57,7 +61,7 @@ pub fn catch_up(edit state: State, edit tx: Tx, id: Str, search: Search) -> igno
   claim adds_just(result, tx.user_id, old state, state)
 
   how = sighting(edit tx, :inbox, id)
-  matching = matching_posts(state, search)
+  matching = current_matches(state, search)
   var delivered = List<Text>()
   for at, post in matching {
     invariant adds_just(delivered, tx.user_id, old state, state)
@@ -72,19 +76,22 @@ pub fn catch_up(edit state: State, edit tx: Tx, id: Str, search: Search) -> igno
   delivered
 }
 
-fn matching_posts(state: State, search: Search) -> List<Text> {
+fn current_matches(state: State, search: Search) -> List<Text> {
   claim every id: Text {
-    result.has(id) == fits(state, id, search.region, search.conditions)
+    result.has(id) == (fits(state, id, search.region, search.conditions) and is_current(state, id))
   }
 
   var ids = List<Text>()
   for row in state.posts.all_with_key(it => it.region, search.region) {
     invariant every id: Text {
       ids.has(id)
-        == (fits(state, id, search.region, search.conditions) and not _rest.rows_left().has(id))
+        == (fits(state, id, search.region, search.conditions)
+          and is_current(state, id)
+          and not _rest.rows_left().has(id))
     }
 
-    if search.matches(row.value()) { ids.push(row.key()) }
+    post = row.value()
+    if search.matches(post) and state.standing(row.key(), post) is :current { ids.push(row.key()) }
   }
 
   ids

@@ -134,10 +134,11 @@ test "posts that race with new searches are each delivered once" {
   with_server(() => {
     (sam, ann) = (hire_scout("sam"), hire_buyer("ann"))
     _ = simulate(only: [], () => tasks.map_index(4, i => {
-      if i % 2 == 0 { post(sam, Lot { parcel: "A" }) } else { save_search(ann) }
+      if i % 2 == 0 { post(sam, Lot { parcel: "{i}" }) } else { save_search(ann) }
     }))
 
-    expect parcels(ann.get("/inbox")) == "A A"
+    expect ids(ann.get("/inbox")).sorted() == ids(ann.get("/posts")).sorted()
+    expect ann.get("/inbox").int_at("items.size") == 2
   })
 }
 
@@ -515,7 +516,21 @@ test "a post is replaced by a later one of its parcel in its region, however tha
   })
 }
 
-test "a suggestion lists replaced posts, and says that they are" {
+test "a new search isn't sent prices that no longer stand" {
+  with_server(() => {
+    (sam, ann) = (hire_scout("sam"), hire_buyer("ann"))
+    for price in [490_000, 900_000] { post(sam, Lot { parcel: "5-1", price }) }
+    post(sam, Lot { parcel: "6-1", price: 490_000 })
+    second = post(sam, Lot { parcel: "6-1", price: 470_000 })
+    third = post(sam, Lot { parcel: "6-1", price: 450_000 })
+    search = save_search(ann, up_to_500k)
+    expect ids(ann.get("/inbox")) == [third]
+    expect ann.get("{search}/matches").int_at("items.size") == 4
+    expect ann.get("/posts/{second}").text_at("latest") == third
+  })
+}
+
+test "a suggestion lists replaced posts as such, and accepting it doesn't deliver them" {
   with_server(() => {
     (sam, ann) = (hire_scout("sam"), hire_buyer("ann"))
     search = quiet_search(sam, ann)
@@ -523,6 +538,11 @@ test "a suggestion lists replaced posts, and says that they are" {
     advice = ann.get("{search}/suggestions")
     expect column(advice, "standing", "suggestions.0.gained") == "replaced current"
     expect not advice.contains("latest")
+
+    offer = best_offer(ann, search)
+    post(sam, Lot { parcel: "unseen", acres: 1.0 })
+    expect ann.post(offer, "").json_at("delivered") == "[]"
+    expect parcels(ann.get("/inbox")) == "match"
   })
 }
 

@@ -16,9 +16,19 @@ type Need =
 data Term is Json { requires: Need, essential: Bool }
 data Search is Json { name: Text, region: Text, conditions: List<Term> }
 data Searches is Json { items: List<Search> }
-data Item is Json { id: Text, mark: Text? }
+data Item is Json { id: Text, mark: Text?, standing: Text, latest: Text }
 data Items is Json { items: List<Item> }
-data Listed { id: Text, parcel: Text, acres: F64, price: Int, mark: Text?, seen: Bool }
+
+data Listed {
+  id: Text,
+  parcel: Text,
+  acres: F64,
+  price: Int,
+  standing: Text,
+  mark: Text?,
+  seen: Bool,
+}
+
 data Change { from: Term?, to: Term? }
 
 data Offer {
@@ -121,13 +131,28 @@ fn is_same_parcel(one: Lot, other: Lot) -> Bool {
 type Market {
   lots: Map<Text, Lot> = Map(),
   posted_at: Map<Text, Int> = Map(),
+  standings: Map<Text, Text> = Map(),
+  latest: Map<Text, Text> = Map(),
   now: Int = 9,  // in hours, from the start of the scene's first Monday
 }
 
 fn Market.age(self, id: Str) -> Int { @now - @posted_at[id] }
 
-fn Market.is_latest(self, id: Str) -> Bool {
-  @lots.keys().last_where(other => is_same_parcel(@lots[other], @lots[id])) == id
+fn Market.add(edit self, id: Str, lot: Lot) {
+  @lots[id] = lot
+  @posted_at[id] = @now
+  @standings[id] = "current"
+  for other, earlier in @lots {
+    if not is_same_parcel(earlier, lot) { continue }
+    @latest[other] = id
+    if other != id { @standings[other] = "replaced" }
+  }
+}
+
+fn Market.is_current(self, id: Str) -> Bool { @standings[id] == "current" }
+
+fn Market.item(self, id: Str, mark: Text?) -> Item {
+  Item { id, mark, standing: @standings[id], latest: @latest[id] }
 }
 
 fn Market.fitting_only(self, this: Search, other: Search) -> List<Text> {
@@ -208,7 +233,7 @@ fn Buyer.draw(edit self, market: Market, path: Str) {
   search = @searches[path]
   near = market.lots.keys()
     .reversed()
-    .filter(id => market.is_latest(id))
+    .filter(id => market.is_current(id))
     .filter(id => not @seen.has(id) and search.distance(market.lots[id]) is not none)
     .sorted_by(id => (market.age(id) > week, search.distance(market.lots[id]) else 0))
 
@@ -222,7 +247,7 @@ fn Buyer.draw(edit self, market: Market, path: Str) {
     @near_misses.insert(0, id)
   }
 
-  expect reply.items.map(item => item.id) == this_week
+  expect reply.items == this_week.map(id => market.item(id, @marks.get(id)))
 }
 
 fn Buyer.health(self, market: Market, search: Search) -> Health {
@@ -249,7 +274,15 @@ fn Buyer.health(self, market: Market, search: Search) -> Health {
 fn Buyer.listed(self, market: Market, ids: [Text]) -> List<Listed> {
   ids.map(id => {
     Lot { parcel, acres, price, .. } = market.lots[id]
-    Listed { id, parcel, acres, price, mark: @marks.get(id), seen: @seen.has(id) }
+    Listed {
+      id,
+      parcel,
+      acres,
+      price,
+      standing: market.standings[id],
+      mark: @marks.get(id),
+      seen: @seen.has(id),
+    }
   })
 }
 
@@ -288,11 +321,12 @@ fn Buyer.offers(self, market: Market, path: Str, edit rng: Rng) -> List<Offer> {
   advice.suggestions
 }
 
-fn Buyer.accept(edit self, path: Str, offer: Offer) {
+fn Buyer.accept(edit self, market: Market, path: Str, offer: Offer) {
   reply = @write("POST", "{path}/suggestions/{offer.id}/accept")
   expect reply.status() == 200
   @searches[path].conditions = offer.conditions
-  delivered = offer.gained.map(item => item.id).filter(id => not @seen.has(id))
+  delivered =
+    offer.gained.map(item => item.id).filter(id => market.is_current(id) and not @seen.has(id))
   expect json.decode<Acceptance>(reply.body) == Acceptance { search: @searches[path], delivered }
   @accepted += 1
 }
@@ -307,30 +341,32 @@ fn Buyer.consider(edit self, market: Market, path: Str, edit rng: Rng) {
   if @put_off.swap_remove(path) is some(earlier) {
     if offers.first_where(offer => offer.id == earlier.id) is some(same) {
       expect same.promise() == earlier.promise()
-      return @accept(path, same)
+      return @accept(market, path, same)
     }
 
     expect @client.post("{path}/suggestions/{earlier.id}/accept", "").status() == 409
   }
 
   chosen = rng.choice(offers) else return
-  if rng.below(3) == 0 { @put_off[path] = chosen } else { @accept(path, chosen) }
+  if rng.below(3) == 0 { @put_off[path] = chosen } else { @accept(market, path, chosen) }
 }
 
-// The inbox has just the posts that matched a search before they were seen, each once. A search
+// The inbox has just the posts that matched a search while current and unseen, each once. A search
 // is as it was saved, apart from the suggestions that were accepted.
 fn Buyer.check_lists(edit self, market: Market) {
   for id, lot in market.lots {
-    if not @seen.has(id) and @searches.any((_, search) => search.fits(lot)) {
+    if market.is_current(id)
+        and not @seen.has(id)
+        and @searches.any((_, search) => search.fits(lot)) {
       @seen.push(id)
       @inbox.insert(0, id)
     }
   }
 
   expect json.decode<Items>(@client.get("/inbox?limit=200").body).items
-    == @inbox.map(id => Item { id, mark: @marks.get(id) })
+    == @inbox.map(id => market.item(id, @marks.get(id)))
   expect json.decode<Items>(@client.get("/near-misses?limit=200").body).items
-    == @near_misses.map(id => Item { id, mark: @marks.get(id) })
+    == @near_misses.map(id => market.item(id, @marks.get(id)))
   expect json.decode<Searches>(@client.get("/searches").body).items == @searches.values()
 }
 
@@ -372,9 +408,7 @@ pub fn play(seed: u64) -> Int {
     for _ in 0..25 {
       if rng.below(3) == 0 {
         lot = random_lot(edit rng)
-        id = post(scout, lot)
-        market.lots[id] = lot
-        market.posted_at[id] = market.now
+        market.add(post(scout, lot), lot)
       } else {
         buyers[rng.below(2)].act(market, edit rng)
       }

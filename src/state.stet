@@ -11,8 +11,8 @@ import ./core/history { Mark }
 import ./core/land { Facts, parcel_key, ParcelNumber, Region }
 import ./core/standing { Standing }
 import ./stored {
-  changes_searches_fairly, delivers_new_matches, delivers_only_matches, draws_only_latest_posts,
-  owes_nothing, searches_make_sense,
+  changes_searches_fairly, delivers_new_matches, delivers_only_matches, is_current, owes_nothing,
+  searches_make_sense, shows_only_current_posts,
 }
 
 pub const admin_role = 1
@@ -117,6 +117,8 @@ pub fn State.latest_of(self, post: Post) -> Text {
 
 // That a post is replaced isn't stored, but read from the index, so it can't be out of date.
 pub fn State.standing(self, id: Str, post: Post) -> Standing {
+  claim if @posts.row(id) == post { (result == :current) == is_current(self, id) }
+
   later = @posts.all_with_key(it => it.parcel, post.parcel_in_region()).after(id)
   if later.count() > 0 { :replaced } else { :current }
 }
@@ -218,7 +220,7 @@ pub State is saved_state.Stored {
       proved require if owes_nothing(before) { owes_nothing(after) }
       proved require if owes_nothing(before) { delivers_new_matches(before, after) }
       proved require delivers_only_matches(before, after)
-      proved require draws_only_latest_posts(before, after)
+      proved require shows_only_current_posts(before, after)
     }
   }
 }

@@ -116,12 +116,13 @@ pub spec fn is_latest(state: State, post: Text) -> Bool {
   }
 }
 
-// Whether each near miss that a change records is its parcel's latest post.
-pub spec fn draws_only_latest_posts(before: State, after: State) -> Bool {
+pub spec fn is_current(state: State, post: Text) -> Bool { is_latest(state, post) }
+
+// Whether each post that a change puts in an inbox, or records as a near miss, is current.
+pub spec fn shows_only_current_posts(before: State, after: State) -> Bool {
   every key: (Text, Text) {
-    if saved_sighting(after, key.0, key.1)?.channel == :near_miss
-        and not has_seen(before, key.0, key.1) {
-      is_latest(after, key.1)
+    if has_seen(after, key.0, key.1) and not has_seen(before, key.0, key.1) {
+      is_current(after, key.1)
     }
   }
 }
@@ -134,23 +135,27 @@ pub spec fn adds_just(posts: [Text], buyer: Text, before: State, after: State) -
   }
 }
 
-// Whether every buyer has been shown every post that one of their searches matches.
+// Whether every buyer has been shown every current post that one of their searches matches.
 pub spec fn owes_nothing(state: State) -> Bool {
   every buyer: Text {
     every search: Text {
       every post: Text {
-        if is_match(state, buyer, search, post) { has_seen(state, buyer, post) }
+        if is_match(state, buyer, search, post) and is_current(state, post) {
+          has_seen(state, buyer, post)
+        }
       }
     }
   }
 }
 
-// Whether each match that its buyer hadn't seen before a change is in their inbox after it.
+// Whether each current match that its buyer hadn't seen before a change is in their inbox after it.
 pub spec fn delivers_new_matches(before: State, after: State) -> Bool {
   every buyer: Text {
     every search: Text {
       every post: Text {
-        if is_match(after, buyer, search, post) and not has_seen(before, buyer, post) {
+        if is_match(after, buyer, search, post)
+            and is_current(after, post)
+            and not has_seen(before, buyer, post) {
           saved_sighting(after, buyer, post)?.channel == :inbox
         }
       }

@@ -19,8 +19,8 @@ import ./delivery
 import ./searches { SearchView }
 import ./state { database, Search, State }
 import ./stored {
-  adds_just, has_seen, is_fair_change, is_gained, is_lost, only_fills_inboxes, owes_nothing,
-  saved_mark, saved_search,
+  adds_just, has_seen, is_current, is_fair_change, is_gained, is_lost, only_fills_inboxes,
+  owes_nothing, saved_mark, saved_search,
 }
 
 pub fn add_routes(edit router: http.Router<Text>) {
@@ -231,13 +231,14 @@ fn make_change(
     }
   }
 
-  // The gained posts that weren't seen go to the buyer's inbox, and nothing else is delivered.
+  // The gained posts that are current and unseen go to the inbox, and nothing else is delivered.
   claim if succeeds
       and saved_search(old state, buyer.id(), id) is some(was)
       and owes_nothing(old state) {
     every post: Text {
       result.delivered.has(post)
         == (is_gained(old state, post, was, result.search.conditions)
+          and is_current(old state, post)
           and not has_seen(old state, buyer.id(), post))
     }
   }
