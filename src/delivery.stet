@@ -24,10 +24,10 @@ pub fn show_once(edit state: State, buyer: Str, post: Str, how: Sighting) -> ign
   true
 }
 
-// Delivers a new post to each buyer who has a search that it matches. The post's own id
-// orders its sightings. If each took a new one, the gap before the scout's next id would tell them
-// how many searches had matched.
-pub fn deliver_post(edit state: State, id: Str, post: Post) {
+// Delivers a post that has just become current to each buyer who has a search that it matches, and
+// hasn't seen it. Its sightings all share one `order`. If each took a new id, the gap before the
+// scout's next one would tell them how many searches had matched.
+pub fn deliver_post(edit state: State, id: Str, post: Post, at: Moment, order: Str) {
   proved require state.posts.row(id) == post
   require state.standing(id, post) is :current
 
@@ -39,7 +39,7 @@ pub fn deliver_post(edit state: State, id: Str, post: Post) {
   }
 
   for (buyer, search) in access.searches_matching(state, post) {
-    how = Sighting { channel: :inbox, search, at: post.posted_at, order: id }
+    how = Sighting { channel: :inbox, search, at, order }
     show_once(edit state, buyer, id, how)
   }
 }

@@ -8,7 +8,7 @@ import server/two_worlds
 import ./model
 import ./scene {
   admin_settings, column, hire_buyer, hire_scout, log_in, Lot, mark, parcels, post, save_search,
-  search_body, set_roles, sign_up,
+  search_body, set_roles, set_standing, sign_up, standing_body,
 }
 
 with scenarios
@@ -546,6 +546,145 @@ test "a suggestion lists replaced posts as such, and accepting it doesn't delive
   })
 }
 
+test "a sold post stays where it was shown, and reaches the others if the sale falls through" {
+  with_server(() => {
+    (sam, sue) = (hire_scout("sam"), hire_scout("sue"))
+    (ann, bob) = (hire_buyer("ann"), hire_buyer("bob"))
+    save_search(ann, up_to_500k)
+    id = post(sam, Lot { parcel: "A", price: 400_000 })
+    shown_at = ann.get("/inbox").text_at("items.0.shown_at")
+    expect ann.get("/inbox").json_at("items.0.set_at") == "null"
+
+    wait(day)
+    sold = set_standing(sue, id, "sold")
+    expect sold.text_at("set_at").starts_with("2027-03-02")
+    expect column(ann.get("/inbox"), "standing") == "sold"
+    expect column(ann.get("/inbox"), "set_by") == "sue"
+
+    wait(day)
+    expect set_standing(sam, id, "sold").body == sold.body
+    save_search(bob, up_to_500k)
+    expect ids(bob.get("/inbox")) == []
+
+    expect set_standing(sam, id, "current").text_at("set_by") == "sam"
+    expect ids(bob.get("/inbox")) == [id] and ids(ann.get("/inbox")) == [id]
+    expect bob.get("/inbox").text_at("items.0.shown_at").starts_with("2027-03-03")
+    expect ann.get("/inbox").text_at("items.0.shown_at") == shown_at
+  })
+}
+
+test "posting a sold parcel again puts it on the market, and replaces the old post for good" {
+  with_server(() => {
+    (sam, ann, bob) = (hire_scout("sam"), hire_buyer("ann"), hire_buyer("bob"))
+    save_search(ann, up_to_500k)
+    first = post(sam, Lot { parcel: "7-1", price: 400_000 })
+    set_standing(sam, first, "sold")
+    second = post(sam, Lot { parcel: "7 1", price: 380_000 })
+    expect ids(ann.get("/inbox")) == [second, first]
+    expect column(ann.get("/inbox"), "standing") == "current replaced"
+    expect sam.get("/posts/{first}").text_at("set_by") == "sam"
+    for standing in ["current", "sold", "withdrawn"] {
+      refusal = sam.put("/posts/{first}/standing", standing_body(standing))
+      expect refusal.status() == 409 and refusal.contains(`"replaced"`)
+    }
+
+    set_standing(sam, second, "withdrawn")
+    expect column(ann.get("/inbox"), "standing") == "withdrawn replaced"
+    save_search(bob, up_to_500k)
+    expect ids(bob.get("/inbox")) == []
+  })
+}
+
+test "it takes a scout, a known post and one of three values to change a standing" {
+  with_server(() => {
+    (sam, ann) = (hire_scout("sam"), hire_buyer("ann"))
+    id = post(sam, Lot { parcel: "A" })
+    path = "/posts/{id}/standing"
+    expect anonymous().put(path, standing_body("sold")).status() == 401
+    for outsider in [ann, log_in("admin")] {
+      for standing in ["sold", "current", "replaced"] {
+        expect outsider.put(path, standing_body(standing)).status() == 403
+      }
+    }
+
+    for body in [standing_body("replaced"), standing_body("gone"), `{"standing":null}`, "\{}"] {
+      expect sam.put(path, body).status() == 400
+    }
+
+    expect sam.put("/posts/unknown/standing", standing_body("sold")).status() == 404
+    expect sam.get("/posts/{id}").text_at("standing") == "current"
+    expect set_standing(sam, id, "current").json_at("set_by") == "null"
+  })
+}
+
+// Posts a parcel at each price, with that price as its number, and returns their ids.
+fn post_at(scout: TestClient, prices: [Int]) -> List<Text> {
+  prices.map(price => post(scout, Lot { parcel: "{price}", price }))
+}
+
+test "only current posts are drawn, and one that's then sold keeps its place" {
+  with_server(() => {
+    (sam, ann) = (hire_scout("sam"), hire_buyer("ann"))
+    search = save_search(ann, up_to_500k)
+    posted = post_at(sam, [510_000, 520_000, 530_000, 540_000, 550_000])
+    set_standing(sam, posted[0], "withdrawn")
+    expect parcels(ann.post("{search}/near-misses", "")) == "520000 530000 540000"
+
+    set_standing(sam, posted[1], "sold")
+    again = ann.post("{search}/near-misses", "")
+    expect parcels(again) == "520000 530000 540000"
+    expect column(again, "standing") == "sold current current"
+
+    mark(ann, posted[1], "useful")
+    expect_one_offer(ann, search, `{"max_price":520000}`, gaining: "510000 520000")
+    advice = ann.get("{search}/suggestions")
+    expect column(advice, "standing", "suggestions.0.gained") == "withdrawn sold"
+  })
+}
+
+test "accepting delivers the gained posts that are current then, and the others if they return" {
+  with_server(() => {
+    (sam, ann) = (hire_scout("sam"), hire_buyer("ann"))
+    search = save_search(ann, up_to_500k)
+    posted = post_at(sam, [510_000, 520_000, 550_000])
+    set_standing(sam, posted[0], "sold")
+    set_standing(sam, posted[1], "withdrawn")
+    expect parcels(ann.post("{search}/near-misses", "")) == "550000"
+    mark(ann, posted[2], "useful")
+    expect_one_offer(ann, search, `{"max_price":550000}`, gaining: "510000 520000 550000")
+
+    offer = best_offer(ann, search)
+    set_standing(sam, posted[1], "current")
+    expect ann.post(offer, "").json_at("delivered") == json.encode([posted[1]])
+    set_standing(sam, posted[0], "current")
+    expect parcels(ann.get("/inbox")) == "510000 520000"
+  })
+}
+
+test "a search learns as much from sold land" {
+  with_server(() => {
+    (sam, ann) = (hire_scout("sam"), hire_buyer("ann"))
+    search = save_search(ann, "[]")
+    posted = post_at(sam, [100_000, 500_000, 600_000, 700_000])
+    mark(ann, posted[2], "useful")
+    for id in [posted[1], posted[3]] { mark(ann, id, "not_useful") }
+    before = ann.get("{search}/suggestions")
+    for id in posted[2..] { set_standing(sam, id, "sold") }
+
+    advice = ann.get("{search}/suggestions")
+    expect advice.json_at("health") == before.json_at("health")
+    expect advice.int_at("health.useful") == 1 and advice.int_at("health.not_useful") == 2
+    expect column(advice, "id", "suggestions") == column(before, "id", "suggestions")
+    floor = `{"requires":{"min_price":500001},"essential":false}`
+    cap = `{"requires":{"max_price":699999},"essential":false}`
+    expect advice.int_at("suggestions.size") == 3
+    for i, conditions in ["[{floor},{cap}]", "[{cap}]", "[{floor}]"] {
+      expect advice.json_at("suggestions.{i}.conditions") == conditions
+      expect not parcels(advice, "suggestions.{i}.lost").contains("600000")
+    }
+  })
+}
+
 // Posts belong to the whole company, so they're made before any customer is.
 fn with_posts(scene: fn()) {
   with_server(() => {
@@ -569,7 +708,7 @@ fn set_up_customer(name: Str) -> Customer {
   Customer {
     people: [person],
     staff: [log_in("admin"), log_in("sam")],
-    staff_only: ["/people/*", "POST /posts"],
+    staff_only: ["/people/*", "POST /posts", "PUT /posts/:id/standing"],
     leavers: [(spare, spare.new_request("POST", "/logout", ""))],
   }
 }
@@ -587,6 +726,7 @@ test "nobody else can tell what Ann searches for, sees, marks or accepts" {
   two_worlds.run(with_server, worlds => {
     (sam, ann, bo) = (hire_scout("sam"), hire_buyer("ann"), hire_buyer("bo"))
     _ = quiet_search(sam, bo)
+    set_standing(sam, post(sam, Lot { parcel: "gone" }), "sold")
     _ = worlds.secretly(owner: ann, outsiders: [bo, sam, anonymous()], () => {
       search = save_search(ann)
       mark(ann, ann.post("{search}/near-misses", "").text_at("items.0.id"), "useful")
@@ -607,7 +747,28 @@ test "a scout can't tell whether a post matched a search" {
       () => ann.post("/searches", search_body(`[{"requires":{"max_price":400000}}]`)),
     )
 
-    _ = tasks.map_index(2, _ => post(sam, Lot { parcel: "probe", price: 500_000 }))
+    probes = tasks.map_index(2, _ => post(sam, Lot { parcel: "probe", price: 500_000 }))
+    set_standing(sam, probes.sorted()[1], "sold")
+    expect sam.post("/searches/{saved.text_at("id")}/suggestions/1/accept", "").status() == 403
+  })
+}
+
+test "a scout can't tell whether a post that's back on the market reached anyone" {
+  two_worlds.run(with_server, worlds => {
+    (sam, ann) = (hire_scout("sam"), hire_buyer("ann"))
+    id = post(sam, Lot { parcel: "probe", price: 500_000 })
+    set_standing(sam, id, "sold")
+    saved = worlds.secretly_either(
+      owner: ann,
+      outsiders: [sam],
+      () => ann.post("/searches", search_body(`[{"requires":{"max_price":600000}}]`)),
+      () => ann.post("/searches", search_body(`[{"requires":{"max_price":400000}}]`)),
+    )
+
+    _ = tasks.map_index(2, i => {
+      if i == 0 { set_standing(sam, id, "current").body } else { post(sam, Lot { parcel: "next" }) }
+    })
+
     expect sam.post("/searches/{saved.text_at("id")}/suggestions/1/accept", "").status() == 403
   })
 }

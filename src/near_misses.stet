@@ -11,7 +11,7 @@ import ./delivery
 import ./inbox { SeenPost }
 import ./paging { Listing, Paging }
 import ./state { database, Search, State, week_of, weekly_near_misses }
-import ./stored { is_latest }
+import ./stored { is_current }
 
 pub fn add_routes(edit router: http.Router<Text>) {
   router.write("POST /searches/:id/near-misses", draw)
@@ -45,8 +45,8 @@ fn draw(caller: SignedIn<Text>, request: Request, id: Str) -> Response {
   })
 }
 
-// Returns each parcel's latest post in the region, oldest first. It leaves out those that the buyer
-// has been shown, and the parcels of the posts that are already `placed` in this week's list.
+// Returns the region's current posts, oldest first. It leaves out those that the buyer has been
+// shown, and the parcels of the posts that are already `placed` in this week's list.
 fn drawable(
   state: State,
   buyer: Buyer,
@@ -54,7 +54,7 @@ fn drawable(
   placed: [Text],
   now: Moment,
 ) -> List<Unseen> {
-  claim every post in result { is_latest(state, post.id) }
+  claim every post in result { is_current(state, post.id) }
 
   ids = state.posts.all_with_key(it => it.region, search.region).keys()
   var passed = Set.of(placed.map(id => parcel_of(state, id))), found = List<Unseen>()
@@ -65,7 +65,9 @@ fn drawable(
 
     post = state.posts.get(id) else panic("posts are never removed")
     is_first_met = passed.add(parcel_key(post.parcel))
-    if is_first_met and not state.sightings.has(buyer.key(id)) {
+    if is_first_met
+        and state.standing_as_set(id) is :current
+        and not state.sightings.has(buyer.key(id)) {
       found.push(Unseen { id, facts: post.facts, age: now - post.posted_at })
     }
   }

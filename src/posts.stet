@@ -6,15 +6,16 @@ import server/http { Created, Reply, Request, Response, SignedIn }
 import server/verbs { Verbs }
 import ./access
 import ./core/land { Acres, Dollars, Facts, ParcelNumber, Region, Utility, Zoning }
-import ./core/standing { Standing }
+import ./core/standing { Settable, Standing }
 import ./delivery
 import ./paging { Listing, Paging, listing }
-import ./state { database, Note, Post, State }
+import ./state { database, Note, Post, StandingChange, State }
 
 pub fn add_routes(edit router: http.Router<Text>) {
   router.write("POST /posts", create)
   router.read("GET /posts", list)
   router.read("GET /posts/:id", show)
+  router.write("PUT /posts/:id/standing", set_standing)
 }
 
 pub data PostView {
@@ -26,12 +27,15 @@ pub data PostView {
   posted_at: Moment,
   standing: Standing,
   latest: Text,
+  set_by: Text?,
+  set_at: Moment?,
 }
 
-pub PostView is Json
+pub PostView is Json { writes_null = true }
 
 pub fn view(state: State, id: Str, post: Post) -> PostView {
   Post { region, parcel, facts, note, posted_at, .. } = post
+  change = state.standings.get(id)
   PostView {
     id,
     region,
@@ -41,6 +45,8 @@ pub fn view(state: State, id: Str, post: Post) -> PostView {
     posted_at,
     standing: state.standing(id, post),
     latest: state.latest_of(post),
+    set_by: change?.set_by,
+    set_at: change?.set_at,
   }
 }
 
@@ -63,7 +69,7 @@ fn create(caller: SignedIn<Text>, request: Request, new: NewPost) -> Response {
     post = Post { scout: tx.user_id, posted_at: tx.now, region, parcel, facts, note }
     id = tx.new_id()
     state.posts.insert(id, post)
-    delivery.deliver_post(edit state, id, post)
+    delivery.deliver_post(edit state, id, post, tx.now, order: id)
     Created(view(state, id, post)).respond()
   })
 }
@@ -80,5 +86,34 @@ fn show(caller: SignedIn<Text>, request: Request, id: Str) -> PostView {
   database.read(request, state => {
     access.permit_employee(state, caller.id)
     view(state, id, error.found(state.posts.get(id)))
+  })
+}
+
+data NewStanding is Json { standing: Settable }
+
+fn set_standing(
+  caller: SignedIn<Text>,
+  request: Request,
+  id: Str,
+  body: http.Later<NewStanding>,
+) -> Response {
+  database.write(request, caller, (state, tx) => {
+    access.permit_scout(state, tx.user_id)
+    to = body.read().standing
+    post = error.found(state.posts.get(id))
+    was = state.standing(id, post)
+    if was is :replaced {
+      fail error.conflict("This parcel has been posted again since.", code: "replaced")
+    }
+
+    if to.standing != was {
+      scout = tx.members.get(tx.user_id) else panic("accounts aren't deleted")
+      state.standings.put(id, StandingChange { to, set_by: scout.name, set_at: tx.now })
+      if to is :current {
+        delivery.deliver_post(edit state, id, post, tx.now, order: tx.new_id())
+      }
+    }
+
+    http.json_of(200, view(state, id, post))
   })
 }

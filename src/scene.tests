@@ -76,3 +76,11 @@ pub fn save_search(buyer: TestClient, conditions: Str = usual_conditions) -> ign
 pub fn mark(buyer: TestClient, id: Str, verdict: Str) {
   expect buyer.put("/marks/{id}", json.object().put("mark", verdict).finish()).status() == 200
 }
+
+pub fn standing_body(standing: Str) -> Text { json.object().put("standing", standing).finish() }
+
+pub fn set_standing(scout: TestClient, id: Str, standing: Str) -> ignorable Reply {
+  reply = scout.put("/posts/{id}/standing", standing_body(standing))
+  expect reply.status() == 200 and reply.text_at("standing") == standing
+  reply
+}

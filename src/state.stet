@@ -9,7 +9,7 @@ import ./core/changes { keeps_essentials }
 import ./core/conditions { Condition }
 import ./core/history { Mark }
 import ./core/land { Facts, parcel_key, ParcelNumber, Region }
-import ./core/standing { Standing }
+import ./core/standing { Settable, Standing }
 import ./stored {
   changes_searches_fairly, delivers_new_matches, delivers_only_matches, is_current, owes_nothing,
   searches_make_sense, shows_only_current_posts,
@@ -52,6 +52,9 @@ pub PostIndexes is store.Indexes<Text, Post> {
   }
 }
 
+// The last change that a scout made to a post's standing. `set_by` is their name.
+pub data StandingChange { to: Settable, set_by: Text, set_at: Moment }
+
 pub type SearchName = Text where 1 <= it.size <= 200
 pub data Search { name: SearchName, region: Region, conditions: List<Condition> }
 
@@ -91,6 +94,8 @@ pub SightingIndexes is store.Indexes<(Text, Text), Private<Sighting>> {
 pub type State {
   pub roles: store.Table<Text, Roles> = store.Table(),  // by member
   pub posts: store.Table<Text, Post, store.InMemory, PostIndexes> = store.Table(),
+  // By post. A post has no row until a scout changes its standing.
+  pub standings: store.Table<Text, StandingChange> = store.Table(),
   // By buyer and search.
   pub searches: store.Table<(Text, Text), Private<Search>, store.InMemory, SearchIndexes> =
     store.Table(),
@@ -120,7 +125,12 @@ pub fn State.standing(self, id: Str, post: Post) -> Standing {
   claim if @posts.row(id) == post { (result == :current) == is_current(self, id) }
 
   later = @posts.all_with_key(it => it.parcel, post.parcel_in_region()).after(id)
-  if later.count() > 0 { :replaced } else { :current }
+  if later.count() > 0 { :replaced } else { @standing_as_set(id) }
+}
+
+// Returns the standing that a post has for as long as it's its parcel's latest.
+pub fn State.standing_as_set(self, id: Str) -> Standing {
+  @standings.read(id, change => change.to.standing) else :current
 }
 
 pub State is saved_state.Stored {
@@ -129,7 +139,7 @@ pub State is saved_state.Stored {
   // This runs after every change, whichever route made it. If a rule is broken, nothing is saved.
   fn rules(before: State, after: State, edit tx: Tx) {
     // A new table won't compile until it's listed here.
-    State { roles, posts, searches, sightings, marks } = after
+    State { roles, posts, standings, searches, sightings, marks } = after
 
     set_by_admin = roles.all_changes(before.roles, (_, _, _) => tx.role >= admin_role)
     kept_set_by_admin = tx.keeps_rule("only an admin gives or takes a role", set_by_admin)
@@ -158,6 +168,11 @@ pub State is saved_state.Stored {
       posts_fit,
       message: "A region or a scout can have at most 50,000 posts.",
     )
+
+    set_by_scout =
+      standings.all_changes(before.standings, (_, _, _) => before.roles_of(tx.user_id).scout)
+    kept_set_by_scout = tx.keeps_rule("only a scout changes a post's standing", set_by_scout)
+    proved require kept_set_by_scout
 
     own_searches = searches.all_changes(before.searches, ((buyer, _), _, _) => buyer == tx.user_id)
       and searches.all_new_values(before.searches, row => row.owner, owner => owner == tx.user_id)

@@ -42,6 +42,16 @@ test "a post never changes" {
   expect not is_allowed(before, "sam", state => state.posts.remove("1"))
 }
 
+test "only a scout changes a post's standing" {
+  user = each("sam", "ann", "admin", "")
+  sold = StandingChange { to: :sold, set_by: user, set_at: Moment.epoch() }
+  var before = staffed()
+  before.posts.put("1", post_by("sue"))
+  expect is_allowed(before, user, state => state.standings.put("1", sold)) == (user == "sam")
+  before.standings.put("1", sold)
+  expect is_allowed(before, user, state => state.standings.remove("1")) == (user == "sam")
+}
+
 test "a region or a scout has at most 50,000 posts" {
   var before = staffed()
   earlier = each(post_by("sue"), post_by("sam", "south"))

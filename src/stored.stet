@@ -110,13 +110,17 @@ pub spec fn delivers_only_matches(before: State, after: State) -> Bool {
 }
 
 // Whether no later post in the region is of the same parcel. Ids are in the order of posting.
-pub spec fn is_latest(state: State, post: Text) -> Bool {
+spec fn is_latest(state: State, post: Text) -> Bool {
   every other: Text {
     if are_of_one_parcel(state, post, other) { other <= post }
   }
 }
 
-pub spec fn is_current(state: State, post: Text) -> Bool { is_latest(state, post) }
+// Whether a post is neither replaced, sold nor withdrawn.
+pub spec fn is_current(state: State, post: Text) -> Bool {
+  is_latest(state, post)
+    and (state.standings.row(post) is none or state.standings.row(post)?.to == :current)
+}
 
 // Whether each post that a change puts in an inbox, or records as a near miss, is current.
 pub spec fn shows_only_current_posts(before: State, after: State) -> Bool {
