@@ -6,7 +6,7 @@ import server/http { Request, Response, SignedIn }
 import server/verbs { Verbs }
 import ./access { Buyer }
 import ./core/history { Mark }
-import ./paging { Listing, Paging, listing }
+import ./paging { Filter, Listing, Paging, listing }
 import ./posts { PostView }
 import ./state { Channel, database, Sighting, State }
 
@@ -30,15 +30,30 @@ pub fn view(state: State, buyer: Buyer, id: Str, sighting: Sighting) -> SeenPost
 }
 
 // Lists what came by one channel, with the latest first.
-pub fn page(state: State, buyer: Buyer, channel: Channel, wanted: Paging) -> Listing<SeenPost> {
+pub fn page(
+  state: State,
+  buyer: Buyer,
+  channel: Channel,
+  wanted: Paging,
+  filter: Filter,
+) -> Listing<SeenPost> {
   rows = state.sightings.all_by(it => it.channel).under((buyer.id(), channel.name)).reversed()
-  listing(rows.page(wanted.from, wanted.limit, ((_, id), stored) => {
-    view(state, buyer, id, buyer.open(stored))
+  listing(rows.page<SeenPost>(wanted.from, wanted.limit, ((_, id), stored) => {
+    is_listed = state.posts.read(id, post => posts.passes(state, id, post, filter))
+      else panic("posts are never removed")
+    if is_listed { view(state, buyer, id, buyer.open(stored)) } else { none }
   }))
 }
 
-fn list(caller: SignedIn<Text>, request: Request, wanted: Paging) -> Listing<SeenPost> {
-  database.read(request, state => page(state, access.reading_buyer(state, caller), :inbox, wanted))
+fn list(
+  caller: SignedIn<Text>,
+  request: Request,
+  wanted: Paging,
+  filter: Filter,
+) -> Listing<SeenPost> {
+  database.read(request, state => {
+    page(state, access.reading_buyer(state, caller), :inbox, wanted, filter)
+  })
 }
 
 data Verdict is Json { mark: Mark }

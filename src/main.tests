@@ -526,6 +526,8 @@ test "a new search isn't sent prices that no longer stand" {
     search = save_search(ann, up_to_500k)
     expect ids(ann.get("/inbox")) == [third]
     expect ann.get("{search}/matches").int_at("items.size") == 4
+    expect ids(ann.get("{search}/matches?standing=current")) == [third]
+    expect column(ann.get("{search}/matches?standing=replaced"), "price") == "470000 490000 490000"
     expect ann.get("/posts/{second}").text_at("latest") == third
   })
 }
@@ -560,6 +562,7 @@ test "a sold post stays where it was shown, and reaches the others if the sale f
     expect sold.text_at("set_at").starts_with("2027-03-02")
     expect column(ann.get("/inbox"), "standing") == "sold"
     expect column(ann.get("/inbox"), "set_by") == "sue"
+    expect ids(ann.get("/inbox?standing=current")) == []
 
     wait(day)
     expect set_standing(sam, id, "sold").body == sold.body
@@ -681,6 +684,65 @@ test "a search learns as much from sold land" {
     for i, conditions in ["[{floor},{cap}]", "[{cap}]", "[{floor}]"] {
       expect advice.json_at("suggestions.{i}.conditions") == conditions
       expect not parcels(advice, "suggestions.{i}.lost").contains("600000")
+    }
+  })
+}
+
+test "a list of one standing comes in full pages, after a restart" {
+  with_server(() => {
+    (sam, ann) = (hire_scout("sam"), hire_buyer("ann"))
+    search = save_search(ann, up_to_500k)
+    var sold = List<Text>()
+    for i in 0..120 {
+      id = post(sam, Lot { parcel: "{i}" })
+      if i % 2 == 1 { sold.insert(0, id) }
+    }
+
+    for id in sold { set_standing(sam, id, "sold") }
+    kill()
+    start([])
+    for list in ["/inbox", "/posts", "{search}/matches"] {
+      first = ann.get("{list}?standing=sold&limit=50")
+      expect ids(first) == sold[..50]
+      rest = ann.get("{list}?standing=sold&limit=50&from={first.text_at("next")}")
+      expect ids(rest) == sold[50..] and rest.json_at("next") == "null"
+    }
+  })
+}
+
+test "each list of posts can be narrowed to any of the four standings, and to nothing else" {
+  with_server(() => {
+    (sam, ann) = (hire_scout("sam"), hire_buyer("ann"))
+    (search, other) = (save_search(ann, up_to_500k), save_search(ann, up_to_500k))
+    standings = ["current", "sold", "withdrawn", "replaced"]
+    for standing in standings {
+      for price in [400_000, 600_000] {
+        parcel = "{standing}{price}"
+        id = post(sam, Lot { parcel, price })
+        expect ann.post("{if standing == "sold" { other } else { search }}/near-misses", "")
+            .status()
+          == 200
+        if standing == "replaced" {
+          post(sam, Lot { parcel, price: 900_000 })
+        } else {
+          set_standing(sam, id, standing)
+        }
+      }
+    }
+
+    for standing in standings {
+      expect parcels(ann.get("/inbox?standing={standing}")) == "{standing}400000"
+      expect parcels(ann.get("{search}/matches?standing={standing}")) == "{standing}400000"
+      expect parcels(ann.get("/near-misses?standing={standing}")) == "{standing}600000"
+      prices = column(sam.get("/posts?standing={standing}"), "price")
+      expect prices
+        == if standing == "current" { "900000 900000 600000 400000" } else { "600000 400000" }
+    }
+
+    for list in ["/posts", "{search}/matches", "/inbox", "/near-misses"] {
+      for value in ["gone", "Sold", ""] {
+        expect ann.get("{list}?standing={value}").status() == 400
+      }
     }
   })
 }

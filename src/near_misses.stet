@@ -9,7 +9,7 @@ import ./core/land { parcel_key }
 import ./core/nearness { Unseen }
 import ./delivery
 import ./inbox { SeenPost }
-import ./paging { Listing, Paging }
+import ./paging { Filter, Listing, Paging }
 import ./state { database, Search, State, week_of, weekly_near_misses }
 import ./stored { is_current }
 
@@ -80,8 +80,13 @@ fn parcel_of(state: State, id: Str) -> Text {
   state.posts.read(id, post => parcel_key(post.parcel)) else panic("posts are never removed")
 }
 
-fn list(caller: SignedIn<Text>, request: Request, wanted: Paging) -> Listing<SeenPost> {
+fn list(
+  caller: SignedIn<Text>,
+  request: Request,
+  wanted: Paging,
+  filter: Filter,
+) -> Listing<SeenPost> {
   database.read(request, state => {
-    inbox.page(state, access.reading_buyer(state, caller), :near_miss, wanted)
+    inbox.page(state, access.reading_buyer(state, caller), :near_miss, wanted, filter)
   })
 }

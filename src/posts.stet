@@ -8,7 +8,7 @@ import ./access
 import ./core/land { Acres, Dollars, Facts, ParcelNumber, Region, Utility, Zoning }
 import ./core/standing { Settable, Standing }
 import ./delivery
-import ./paging { Listing, Paging, listing }
+import ./paging { Filter, Listing, Paging, listing }
 import ./state { database, Note, Post, StandingChange, State }
 
 pub fn add_routes(edit router: http.Router<Text>) {
@@ -50,6 +50,10 @@ pub fn view(state: State, id: Str, post: Post) -> PostView {
   }
 }
 
+pub fn passes(state: State, id: Str, post: Post, filter: Filter) -> Bool {
+  filter.standing is none or filter.standing == state.standing(id, post)
+}
+
 data NewPost is Json {
   region: Region,
   parcel: ParcelNumber,
@@ -74,11 +78,18 @@ fn create(caller: SignedIn<Text>, request: Request, new: NewPost) -> Response {
   })
 }
 
-fn list(caller: SignedIn<Text>, request: Request, wanted: Paging) -> Listing<PostView> {
+fn list(
+  caller: SignedIn<Text>,
+  request: Request,
+  wanted: Paging,
+  filter: Filter,
+) -> Listing<PostView> {
   database.read(request, state => {
     access.permit_employee(state, caller.id)
     rows = state.posts.all().reversed()
-    listing(rows.page(wanted.from, wanted.limit, (id, post) => view(state, id, post)))
+    listing(rows.page<PostView>(wanted.from, wanted.limit, (id, post) => {
+      if passes(state, id, post, filter) { view(state, id, post) } else { none }
+    }))
   })
 }
 

@@ -7,7 +7,7 @@ import ./access
 import ./core/conditions { Condition, flaw }
 import ./core/land { Region }
 import ./delivery
-import ./paging { Listing, Paging, listing }
+import ./paging { Filter, Listing, Paging, listing }
 import ./posts { PostView }
 import ./state { database, Search, SearchName }
 
@@ -63,12 +63,17 @@ fn list_matches(
   request: Request,
   id: Str,
   wanted: Paging,
+  filter: Filter,
 ) -> Listing<PostView> {
   database.read(request, state => {
     search = access.reading_buyer(state, caller).search(state, id)
     rows = state.posts.all_with_key(it => it.region, search.region).reversed()
     listing(rows.page<PostView>(wanted.from, wanted.limit, (post_id, post) => {
-      if search.matches(post) { posts.view(state, post_id, post) } else { none }
+      if search.matches(post) and posts.passes(state, post_id, post, filter) {
+        posts.view(state, post_id, post)
+      } else {
+        none
+      }
     }))
   })
 }
