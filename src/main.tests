@@ -747,6 +747,60 @@ test "each list of posts can be narrowed to any of the four standings, and to no
   })
 }
 
+test "a post that comes back as searches are saved reaches each buyer once" {
+  with_server(() => {
+    (sam, ann, bob) = (hire_scout("sam"), hire_buyer("ann"), hire_buyer("bob"))
+    id = post(sam, Lot { parcel: "A" })
+    set_standing(sam, id, "sold")
+    _ = simulate(only: [], () => tasks.map_index(4, i => {
+      if i < 2 {
+        set_standing(sam, id, "current").body
+      } else {
+        save_search(if i == 2 { ann } else { bob })
+      }
+    }))
+
+    expect ids(ann.get("/inbox")) == [id] and ids(bob.get("/inbox")) == [id]
+  })
+}
+
+test "a post that comes back as its parcel is posted again is delivered only if it came first" {
+  with_server(() => {
+    (sam, ann) = (hire_scout("sam"), hire_buyer("ann"))
+    id = post(sam, Lot { parcel: "A" })
+    set_standing(sam, id, "sold")
+    save_search(ann)
+    replies = simulate(only: [], () => tasks.map_index(2, i => {
+      if i == 0 {
+        sam.put("/posts/{id}/standing", standing_body("current"))
+      } else {
+        sam.post("/posts", json.encode(Lot { parcel: "a" }))
+      }
+    }))
+
+    expect (replies[0].status(), parcels(ann.get("/inbox"))) is (200, "a A") | (409, "a")
+    expect column(sam.get("/posts"), "standing") == "current replaced"
+  })
+}
+
+test "whatever fails, a post that's back is delivered, and a late retry doesn't undo a sale" {
+  with_server(() => {
+    (sam, ann) = (hire_scout("sam"), hire_buyer("ann"))
+    id = post(sam, Lot { parcel: "A" })
+    set_standing(sam, id, "withdrawn")
+    save_search(ann)
+    retrying = sam.with_header("idempotency-key", "k")
+    reply = simulate(() => retrying.put("/posts/{id}/standing", standing_body("current")))
+    expect ids(ann.get("/inbox")) == ids(ann.get("/posts?standing=current"))
+    if reply.end is :status(200) { expect ids(ann.get("/inbox")) == [id] }
+
+    first = set_standing(retrying, id, "current")
+    set_standing(sam, id, "sold")
+    expect set_standing(retrying, id, "current").body == first.body
+    expect column(ann.get("/inbox"), "standing") == "sold"
+  })
+}
+
 // Posts belong to the whole company, so they're made before any customer is.
 fn with_posts(scene: fn()) {
   with_server(() => {

@@ -3,7 +3,7 @@
 import json { Json }
 import random { Rng }
 import server/scenarios { hour, Reply, TestClient, wait }
-import ./scene { hire_buyer, hire_scout, log_in, Lot, post }
+import ./scene { hire_buyer, hire_scout, log_in, Lot, post, standing_body }
 
 type Need =
   | min_acres(F64)
@@ -16,7 +16,7 @@ type Need =
 data Term is Json { requires: Need, essential: Bool }
 data Search is Json { name: Text, region: Text, conditions: List<Term> }
 data Searches is Json { items: List<Search> }
-data Item is Json { id: Text, mark: Text?, standing: Text, latest: Text }
+data Item is Json { id: Text, mark: Text?, standing: Text, latest: Text, set_by: Text? }
 data Items is Json { items: List<Item> }
 
 data Listed {
@@ -53,6 +53,7 @@ data Acceptance is Json { search: Search, delivered: List<Text> }
 
 const week = 168  // hours
 
+const standings: List<Text> = ["current", "sold", "withdrawn", "replaced"]
 const zonings: List<Text> = ["residential", "mixed_use", "industrial"]
 
 fn meets(lot: Lot, need: Need) -> Bool {
@@ -133,6 +134,7 @@ type Market {
   posted_at: Map<Text, Int> = Map(),
   standings: Map<Text, Text> = Map(),
   latest: Map<Text, Text> = Map(),
+  set_by: Map<Text, Text> = Map(),
   now: Int = 9,  // in hours, from the start of the scene's first Monday
 }
 
@@ -152,7 +154,22 @@ fn Market.add(edit self, id: Str, lot: Lot) {
 fn Market.is_current(self, id: Str) -> Bool { @standings[id] == "current" }
 
 fn Market.item(self, id: Str, mark: Text?) -> Item {
-  Item { id, mark, standing: @standings[id], latest: @latest[id] }
+  Item { id, mark, standing: @standings[id], latest: @latest[id], set_by: @set_by.get(id) }
+}
+
+// Half of these changes are to posts that are off the market, so that many come back to it.
+fn Market.set_standing(edit self, scout: TestClient, name: Str, edit rng: Rng) {
+  gone = @lots.keys().filter(id => @standings[id] is "sold" | "withdrawn")
+  among = if rng.below(2) == 0 { gone } else { @lots.keys() }
+  id = rng.choice(among) else return
+  standing = standings[rng.below(3)]
+  reply = scout.put("/posts/{id}/standing", standing_body(standing))
+  expect reply.status() == if @standings[id] == "replaced" { 409 } else { 200 }
+  if @standings[id] == "replaced" { return }
+
+  if @standings[id] != standing { @set_by[id] = name }
+  @standings[id] = standing
+  expect json.decode<Item>(reply.body) == @item(id, none)
 }
 
 fn Market.fitting_only(self, this: Search, other: Search) -> List<Text> {
@@ -370,6 +387,23 @@ fn Buyer.check_lists(edit self, market: Market) {
   expect json.decode<Searches>(@client.get("/searches").body).items == @searches.values()
 }
 
+fn Buyer.check_filters(self, market: Market, path: Str) {
+  posts = market.lots.keys().reversed()
+  matches = posts.filter(id => @searches[path].fits(market.lots[id]))
+  lists: List<(Text, List<Text>)> = [
+    ("/posts", posts),
+    ("{path}/matches", matches),
+    ("/inbox", @inbox),
+    ("/near-misses", @near_misses),
+  ]
+  for (list, ids) in lists {
+    for standing in standings {
+      items = json.decode<Items>(@client.get("{list}?standing={standing}&limit=200").body).items
+      expect items.map(item => item.id) == ids.filter(id => market.standings[id] == standing)
+    }
+  }
+}
+
 fn Buyer.pick_search(self, edit rng: Rng) -> Text { @searches.keys()[rng.below(@searches.size)] }
 
 fn Buyer.act(edit self, market: Market, edit rng: Rng) {
@@ -389,7 +423,9 @@ const pauses: List<Int> = [25, 75, 150, 175, 500, 10_000]
 
 // Returns how many suggestions were accepted.
 pub fn play(seed: u64) -> Int {
-  var rng = random.new(seed), market = Market {}, scout = hire_scout("sam")
+  var rng = random.new(seed), market = Market {}
+  scout_names: List<Text> = ["sam", "sue"]
+  var scouts = scout_names.map(name => hire_scout(name))
   var buyers = ["ann", "bo"].map(name => Buyer { name, client: hire_buyer(name) })
   for edit buyer in buyers { buyer.add_search(edit rng) }
 
@@ -399,18 +435,21 @@ pub fn play(seed: u64) -> Int {
     market.now += pause
 
     // A session lasts 30 days, and an idempotency key lasts one.
-    scout = log_in("sam")
+    scouts = scout_names.map(name => log_in(name))
     for edit buyer in buyers {
       buyer.client = log_in(buyer.name)
       buyer.saved.clear()
     }
 
-    for _ in 0..25 {
-      if rng.below(3) == 0 {
-        lot = random_lot(edit rng)
-        market.add(post(scout, lot), lot)
-      } else {
-        buyers[rng.below(2)].act(market, edit rng)
+    for _ in 0..33 {
+      who = rng.below(2)
+      match rng.below(4) {
+        0 => {
+          lot = random_lot(edit rng)
+          market.add(post(scouts[who], lot), lot)
+        }
+        1 => market.set_standing(scouts[who], scout_names[who], edit rng)
+        else => buyers[who].act(market, edit rng)
       }
 
       for edit buyer in buyers { buyer.check_lists(market) }
@@ -419,6 +458,7 @@ pub fn play(seed: u64) -> Int {
     for edit buyer in buyers {
       buyer.retry_writes()
       buyer.check_lists(market)
+      buyer.check_filters(market, buyer.pick_search(edit rng))
     }
   }
 
