@@ -51,24 +51,18 @@ pub fn catch_up(edit state: State, edit tx: Tx, id: Str, search: Search) -> igno
 
   claim only_fills_inboxes(old state, state)
   claim every post: Text {
-    result.has(post)
-      == (fits(state, post, search.region, search.conditions)
-        and is_current(state, post)
-        and not has_seen(old state, tx.user_id, post))
+    result.has(post) == is_owed(old state, tx.user_id, search, post)
   }
 
   claim result.all_distinct(post => post)
   claim adds_just(result, tx.user_id, old state, state)
 
   how = sighting(edit tx, :inbox, id)
-  matching = current_matches(state, search)
+  owed = owed_posts(state, tx.user_id, search)
   var delivered = List<Text>()
-  for at, post in matching {
+  for at, post in owed {
     invariant adds_just(delivered, tx.user_id, old state, state)
-    invariant every each: Text {
-      delivered.has(each)
-        == (matching[..at].has(each) and not has_seen(old state, tx.user_id, each))
-    }
+    invariant every each: Text { delivered.has(each) == owed[..at].has(each) }
 
     if show_once(edit state, tx.user_id, post, how) { delivered.push(post) }
   }
@@ -76,23 +70,25 @@ pub fn catch_up(edit state: State, edit tx: Tx, id: Str, search: Search) -> igno
   delivered
 }
 
-fn current_matches(state: State, search: Search) -> List<Text> {
-  claim every id: Text {
-    result.has(id) == (fits(state, id, search.region, search.conditions) and is_current(state, id))
-  }
+fn owed_posts(state: State, buyer: Str, search: Search) -> List<Text> {
+  claim every id: Text { result.has(id) == is_owed(state, buyer, search, id) }
 
   var ids = List<Text>()
   for row in state.posts.all_with_key(it => it.region, search.region) {
     invariant every id: Text {
-      ids.has(id)
-        == (fits(state, id, search.region, search.conditions)
-          and is_current(state, id)
-          and not _rest.rows_left().has(id))
+      ids.has(id) == (is_owed(state, buyer, search, id) and not _rest.rows_left().has(id))
     }
 
     post = row.value()
-    if search.matches(post) and state.standing(row.key(), post) is :current { ids.push(row.key()) }
+    if not search.matches(post) or state.sightings.has((buyer, row.key())) { continue }
+    if state.standing(row.key(), post) is :current { ids.push(row.key()) }
   }
 
   ids
+}
+
+spec fn is_owed(state: State, buyer: Text, search: Search, post: Text) -> Bool {
+  fits(state, post, search.region, search.conditions)
+    and is_current(state, post)
+    and not has_seen(state, buyer, post)
 }

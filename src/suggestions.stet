@@ -86,18 +86,25 @@ data ListedPost {
 
 ListedPost is Json { writes_null = true }
 
-fn listed(state: State, buyer: Buyer, post: PastPost) -> ListedPost {
+// Returns the id of each parcel's latest post. Five suggestions may each list a whole region, which
+// takes half as long again if each post is looked up in the index of parcels.
+fn latest_by_parcel(past: [PastPost]) -> Map<Text, Text> {
+  Map.of(past, post => (post.parcel, post.id))  // A later post takes an earlier one's place.
+}
+
+fn listed(state: State, buyer: Buyer, post: PastPost, latest: Map<Text, Text>) -> ListedPost {
   claim result.id == post.id
 
-  (parcel, standing) = state.posts.read(
-    post.id,
-    stored => (stored.parcel, state.standing(post.id, stored)),
-  ) else panic("posts are never removed")
   ListedPost {
     id: post.id,
-    parcel,
+    parcel: state.posts.read(post.id, stored => stored.parcel)
+      else panic("posts are never removed"),
     facts: Flat(post.facts),
-    standing,
+    standing: if latest[post.parcel] == post.id {
+      state.standing_as_set(post.id)
+    } else {
+      :replaced
+    },
     mark: post.mark,
     seen: state.sightings.has(buyer.key(post.id)),
   }
@@ -140,15 +147,15 @@ proof fn holds_of_store(shown: Preview, past: [PastPost], state: State, buyer: T
   claim if makes_sense(was.conditions) { is_truthful(shown.promise(), state, buyer, was) }
 }
 
-fn view(state: State, buyer: Buyer, shown: Preview) -> Suggestion {
+fn view(state: State, buyer: Buyer, shown: Preview, latest: Map<Text, Text>) -> Suggestion {
   claim result.makes(shown.promise())
 
   Suggestion {
     id: shown.id(),
     changes: shown.changes,
     conditions: shown.conditions,
-    gained: shown.gained.map(post => listed(state, buyer, post)),
-    lost: shown.lost.map(post => listed(state, buyer, post)),
+    gained: shown.gained.map(post => listed(state, buyer, post, latest)),
+    lost: shown.lost.map(post => listed(state, buyer, post, latest)),
   }
 }
 
@@ -164,10 +171,11 @@ fn advice(state: State, buyer: Buyer, search: Search, now: Moment) -> Advice {
   }
 
   past = past_posts(state, buyer, search, now)
+  latest = latest_by_parcel(past)
   var offers = List<Suggestion>()
   for shown in suggest.suggestions(search.conditions, past) {
     proof holds_of_store(shown, past, state, buyer.id(), search)
-    offers.push(view(state, buyer, shown))
+    offers.push(view(state, buyer, shown, latest))
   }
 
   Advice { health: health.assess(search.conditions, past), suggestions: offers }
