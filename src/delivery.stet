@@ -31,7 +31,12 @@ pub fn deliver_post(edit state: State, id: Str, post: Post, at: Moment, order: S
   proved require state.posts.row(id) == post
   require state.standing(id, post) is :current
 
+  claim is_current(state, id)
   claim only_fills_inboxes(old state, state)
+  claim every key: (Text, Text) {
+    key.1 == id or state.sightings.row(key) == (old state).sightings.row(key)
+  }
+
   claim every key: (Text, Text) {
     if saved_search(state, key.0, key.1) is some(saved) and saved.matches(post) {
       has_seen(state, key.0, id)

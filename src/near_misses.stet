@@ -11,7 +11,7 @@ import ./delivery
 import ./inbox { SeenPost }
 import ./paging { Filter, Listing, Paging }
 import ./state { database, Search, State, week_of, weekly_near_misses }
-import ./stored { is_current }
+import ./stored { is_current, is_latest }
 
 pub fn add_routes(edit router: http.Router<Text>) {
   router.write("POST /searches/:id/near-misses", draw)
@@ -59,12 +59,14 @@ fn drawable(
   ids = state.posts.all_with_key(it => it.region, search.region).keys()
   var passed = Set.of(placed.map(id => parcel_of(state, id))), found = List<Unseen>()
   for at, id in reverse ids {
+    invariant every each in found { is_current(state, each.id) }
     invariant every later in ids[at..] {
       state.posts.row(later) is some(other) and passed.has(parcel_key(other.parcel))
     }
 
     post = state.posts.get(id) else panic("posts are never removed")
     is_first_met = passed.add(parcel_key(post.parcel))
+    prove if is_first_met { is_latest(state, id) }
     if is_first_met
         and state.standing_as_set(id) is :current
         and not state.sightings.has(buyer.key(id)) {

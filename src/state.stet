@@ -11,8 +11,8 @@ import ./core/history { Mark }
 import ./core/land { Facts, parcel_key, ParcelNumber, Region }
 import ./core/standing { Settable, Standing }
 import ./stored {
-  changes_searches_fairly, delivers_new_matches, delivers_only_matches, is_current, owes_nothing,
-  searches_make_sense, shows_only_current_posts,
+  changes_searches_fairly, delivers_new_matches, delivers_only_matches, is_current, is_latest,
+  is_taken_off, owes_nothing, searches_make_sense, shows_only_current_posts,
 }
 
 pub const admin_role = 1
@@ -116,20 +116,25 @@ pub fn State.roles_of(self, member: Str) -> Roles {
 
 // Returns the id of the latest post of this post's parcel. Ids are in the order of posting.
 pub fn State.latest_of(self, post: Post) -> Text {
-  ids = @posts.all_with_key(it => it.parcel, post.parcel_in_region()).reversed().limit(1).keys()
-  ids.first() else panic("a stored post is one of its parcel's")
+  claim @posts.row(result)?.parcel_in_region() == post.parcel_in_region()
+  claim is_latest(self, result)
+
+  var newest_first = @posts.all_with_key(it => it.parcel, post.parcel_in_region()).reversed()
+  row = newest_first.next() else panic("a stored post is one of its parcel's")
+  row.key()
 }
 
 // That a post is replaced isn't stored, but read from the index, so it can't be out of date.
 pub fn State.standing(self, id: Str, post: Post) -> Standing {
   claim if @posts.row(id) == post { (result == :current) == is_current(self, id) }
 
-  later = @posts.all_with_key(it => it.parcel, post.parcel_in_region()).after(id)
-  if later.count() > 0 { :replaced } else { @standing_as_set(id) }
+  if @latest_of(post) == id { @standing_as_set(id) } else { :replaced }
 }
 
 // Returns the standing that a post has for as long as it's its parcel's latest.
 pub fn State.standing_as_set(self, id: Str) -> Standing {
+  claim (result == :current) == not is_taken_off(self, id)
+
   @standings.read(id, change => change.to.standing) else :current
 }
 

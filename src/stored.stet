@@ -110,16 +110,18 @@ pub spec fn delivers_only_matches(before: State, after: State) -> Bool {
 }
 
 // Whether no later post in the region is of the same parcel. Ids are in the order of posting.
-spec fn is_latest(state: State, post: Text) -> Bool {
+pub spec fn is_latest(state: State, post: Text) -> Bool {
   every other: Text {
     if are_of_one_parcel(state, post, other) { other <= post }
   }
 }
 
-// Whether a post is neither replaced, sold nor withdrawn.
+pub spec fn is_taken_off(state: State, post: Text) -> Bool {
+  state.standings.row(post) is some(change) and change.to is :sold | :withdrawn
+}
+
 pub spec fn is_current(state: State, post: Text) -> Bool {
-  is_latest(state, post)
-    and (state.standings.row(post) is none or state.standings.row(post)?.to == :current)
+  is_latest(state, post) and not is_taken_off(state, post)
 }
 
 // Whether each post that a change puts in an inbox, or records as a near miss, is current.

@@ -42,6 +42,10 @@ fn is_letter_or_digit(byte: u8) -> Bool { byte.is_letter() or byte.is_digit() }
 // Two posts in a region are of the same parcel if their numbers have the same key, since scouts
 // differ in their capitals and punctuation.
 pub fn parcel_key(number: Str) -> Text {
+  // The proofs need this of parcels that a request never reads.
+  claim never panics
+  claim terminates
+
   number.bytes.filter(is_letter_or_digit).lower_ascii().utf8_lossy()
 }
 
