@@ -53,7 +53,8 @@ def call_at_once(token, calls, status):
 
 def hire(admin, name):
     joined = call(None, "POST", "/join", {"name": name, "password": PASSWORD})
-    call(admin, "PUT", f"/people/{name}/roles", {"scout": name == "sam", "buyer": name != "sam"})
+    is_scout = name in ["sam", "sue"]
+    call(admin, "PUT", f"/people/{name}/roles", {"scout": is_scout, "buyer": not is_scout})
     return joined["token"]
 
 
@@ -110,11 +111,49 @@ def tighten_a_search_for_everything(buyer):
     call(buyer, "DELETE", path, status=204)
 
 
+def set_standing(id, standing):
+    return "PUT", f"/posts/{id}/standing", {"standing": standing}
+
+
+def sell_every_parcel(scout, buyer, ids):
+    """A list of current posts then has to pass over the whole region."""
+    call_at_once(scout, [set_standing(id, "sold") for id in ids], 200)
+    path = "/searches/" + call(buyer, "POST", "/searches", search(), 201)["id"]
+    assert call(buyer, "POST", f"{path}/near-misses")["items"] == []
+    assert whole_inbox(buyer) == []
+
+    call(scout, *set_standing(ids[-1], "current"))
+    for list_path in ["/posts", f"{path}/matches", "/inbox"]:
+        page = call(buyer, "GET", f"{list_path}?standing=current")
+        assert [post["id"] for post in page["items"]] == [ids[-1]] and page["next"] is None
+
+
+def fill_a_region_with_one_parcel(scout, buyer):
+    """All but its last post are replaced, and a suggestion still lists them."""
+    post = dict(random_post(0), region="south", price=600_000)
+    call_at_once(scout, [("POST", "/posts", post)] * (POSTS - 1), 201)
+    latest = call(scout, "POST", "/posts", post, 201)["id"]
+    cheap = dict(search({"max_price": 500_000}), region="south")
+    path = "/searches/" + call(buyer, "POST", "/searches", cheap, 201)["id"]
+    [near_miss] = call(buyer, "POST", f"{path}/near-misses")["items"]
+    assert near_miss["id"] == latest
+    call(buyer, "PUT", f"/marks/{latest}", {"mark": "useful"})
+    call(scout, *set_standing(latest, "withdrawn"))
+
+    [best] = call(buyer, "GET", f"{path}/suggestions")["suggestions"]
+    assert [post["standing"] for post in best["gained"]] == ["replaced"] * (POSTS - 1) + ["withdrawn"]
+    assert call(buyer, "POST", f"{path}/suggestions/{best['id']}/accept")["delivered"] == []
+    call(buyer, "POST", "/searches", dict(search(), region="south"), 201)
+    assert call(buyer, "GET", f"{path}/matches?standing=current")["items"] == []
+    replaced = call(buyer, "GET", f"{path}/matches?standing=replaced&limit=200")["items"]
+    assert [post["latest"] for post in replaced] == [latest] * 200
+
+
 random.seed(1)
 server = start()
 try:
     admin = call(None, "POST", "/login", {"name": "admin", "password": PASSWORD})["token"]
-    sam, ann, bo = (hire(admin, name) for name in ["sam", "ann", "bo"])
+    sam, sue, ann, bo, cy = (hire(admin, name) for name in ["sam", "sue", "ann", "bo", "cy"])
     call_at_once(sam, [("POST", "/posts", random_post(i)) for i in range(1, POSTS)], 201)
     call(sam, "POST", "/posts", dict(random_post(0), acres=55), 201)
     if POSTS == MAX_POSTS:
@@ -122,6 +161,8 @@ try:
     call(sam, "GET", "/posts?limit=200")
     loosen_a_silent_search(ann)
     tighten_a_search_for_everything(bo)
+    sell_every_parcel(sue, cy, whole_inbox(bo))
+    fill_a_region_with_one_parcel(sue, cy)
 
     server.kill()
     server.wait()
@@ -129,6 +170,7 @@ try:
     inbox = whole_inbox(ann)
     assert len(inbox) == len(set(inbox)) == POSTS - 3
     assert len(call(ann, "GET", "/near-misses")["items"]) == 3
+    assert len(call(bo, "GET", "/inbox?standing=current")["items"]) == 1
     server.terminate()
     assert server.wait(30) == 0, "the server didn't stop cleanly"
 finally:
