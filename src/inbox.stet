@@ -11,7 +11,7 @@ import ./posts { PostView }
 import ./state { Channel, database, Sighting, State }
 
 pub fn add_routes(edit router: http.Router<Text>) {
-  router.read("GET /inbox", list)
+  router.with(paging.narrowed_list, group => group.read("GET /inbox", list))
   router.write("PUT /marks/:id", set_mark)
   router.write("DELETE /marks/:id", clear_mark)
 }

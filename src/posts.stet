@@ -13,7 +13,7 @@ import ./state { database, Note, Post, StandingChange, State }
 
 pub fn add_routes(edit router: http.Router<Text>) {
   router.write("POST /posts", create)
-  router.read("GET /posts", list)
+  router.with(paging.narrowed_list, group => group.read("GET /posts", list))
   router.read("GET /posts/:id", show)
   router.write("PUT /posts/:id/standing", set_standing)
 }
