@@ -39,17 +39,20 @@ api $ann POST $search/suggestions/$(api $ann GET $search/suggestions | first id)
 | `PUT /people/:name/roles` | admin | Gives or takes the scout's and buyer's roles |
 | `POST /posts` | scout | Posts a parcel, and delivers it |
 | `GET /posts`, `/posts/:id` | scout, buyer | The company's posts |
-| `POST /searches` | buyer | Saves a search, and delivers its past matches |
+| `PUT /posts/:id/standing` | scout | Sets a parcel's latest post `sold`, `withdrawn` or `current`, and delivers one that's back on the market. It's 409 `replaced` for an earlier post |
+| `POST /searches` | buyer | Saves a search, and delivers the current posts that it matches |
 | `GET /searches`, `GET` or `DELETE /searches/:id` | buyer | Their own searches |
-| `GET /searches/:id/matches` | buyer | Every post that it matches now |
-| `POST /searches/:id/near-misses` | buyer | This week's near misses, up to three, each of a different parcel |
+| `GET /searches/:id/matches` | buyer | Every post that it matches now, whatever its standing |
+| `POST /searches/:id/near-misses` | buyer | This week's near misses, up to three, each of a different parcel and current when it's drawn |
 | `GET /inbox`, `/near-misses` | buyer | What they've been shown, latest first |
 | `PUT` or `DELETE /marks/:id` | buyer | Marks a post that they were shown `useful` or `not_useful`, or clears that |
 | `GET /searches/:id/suggestions` | buyer | Its `health`, and up to five suggestions, each with its `changes` and the posts `gained` and `lost` |
-| `POST /searches/:id/suggestions/:suggestion/accept` | buyer | Makes the change, and delivers the unseen posts that it gains. It's 409 `out_of_date` if that suggestion, with those lists, is no longer on offer |
+| `POST /searches/:id/suggestions/:suggestion/accept` | buyer | Makes the change, and delivers the current, unseen posts that it gains. It's 409 `out_of_date` if that suggestion, with those lists, is no longer on offer |
 | `GET /healthz` | anyone | Whether the server is up |
 
 A list that has a `next` takes `?limit=` and `?from=`. Send an `idempotency-key` header to make a write safe to retry for a day.
+
+A post's `standing` is `current`, `sold` or `withdrawn`, or `replaced` once its parcel has a later post in that region. Outside a suggestion's lists, a post also has `latest`, the id of its parcel's latest post, and `set_by` and `set_at`, which say who last changed its standing and when, or are null. The lists of posts, matches, the inbox and near misses take `?standing=` with one of the four values.
 
 A condition `requires` one of `min_acres`, `max_acres`, `min_price`, `max_price`, `zoning` (a list, of which the parcel needs one) or `utility`. Acres have two decimal places, and prices are whole dollars. Zonings are `residential`, `multifamily`, `mixed_use`, `agricultural`, `commercial`, `industrial` and `unzoned`. Utilities are `water`, `sewer`, `power` and `gas`.
 
@@ -62,18 +65,18 @@ To find a suggestion, at most 32 values of a limit are tried in each direction. 
 Every suggestion goes through one function, in src/core/preview.stet, when it's shown and again when it's accepted. That function checks the change on every call, and refuses an unsafe one. The code that looks for changes isn't proved, and its request fails if it proposes one that's refused.
 
 **Proved of every route,** including any that's added later (src/state.stet and src/stored.stet)
-- A post that matches one of a buyer's searches is put in their inbox by the same write that makes it match, unless they've already seen it. Nothing else is put there.
+- A current post that matches one of a buyer's searches is put in their inbox by the same write that makes it match or makes it current, unless they've already seen it. Nothing else is put there.
 - The record that a buyer was shown a post is never replaced or removed. To deliver a post is to add that record, so none is delivered twice.
-- When a post is recorded as a near miss, no post of its parcel in that region has a later id.
+- A post is put in an inbox, or recorded as a near miss, only if it's current: it isn't sold or withdrawn, and no post of its parcel in that region has a later id. For a post that has just been made or put back on the market, that's checked on every call.
 - A saved search keeps its region, and only one or two of its conditions change at a time. No limit is dropped, or loosened by more than half of its value. No essential condition is loosened, even for a parcel that's yet to be posted, and no post of a parcel that its buyer marked useful stops matching.
-- Only its buyer changes a search or a mark or records a near miss, only an admin sets roles, only a scout posts, and a post never changes.
+- Only its buyer changes a search or a mark or records a near miss, only an admin sets roles, only a scout posts or sets a standing, and a post's facts never change.
 
 **Proved of suggestions** (src/suggestions.stet and src/core/)
 - Of all the region's stored posts, however old, a suggestion lists exactly those that start matching and those that stop, each once.
 - It names one or two changes, and they're all that differs between the old conditions and the new. It drops no limit, loosens none by more than half, loosens no essential, and drops no post of a parcel that this buyer marked useful.
 - The check refuses nothing else. Any change to one or two conditions passes if it keeps those rules, has one condition of each kind, and puts no minimum above its maximum.
 - Accepting a suggestion saves a change that has the same id, with lists that are exact at that moment, and its conditions are the ones in the reply.
-- Accepting delivers exactly the gained posts that the buyer hadn't seen, and nothing to anyone else.
+- Accepting delivers exactly the gained posts that are current and that the buyer hadn't seen, and nothing to anyone else.
 - A post that's rated as a near miss fails one or two conditions, and no essential one.
 
 **Proved of privacy** (src/main.stet and src/privacy.stet)
@@ -94,12 +97,14 @@ Every suggestion goes through one function, in src/core/preview.stet, when it's 
 **Only tested**
 - What each condition means, and which parcel numbers are the same.
 - That each handler passes on the right caller and inputs, listing the inbox, and writing each reply.
+- That setting a standing saves the one that was asked for, and is refused for a replaced post. The `standing`, `latest`, `set_by` and `set_at` in replies, and narrowing a list to one standing.
+- That standing makes no difference to health, or to which suggestions are offered.
 - That a search changes only when its buyer accepts a suggestion, and that a suggestion which is still on offer can be accepted.
-- Delivery and acceptance through races, crashes and disk faults.
+- Delivery, acceptance and changes of standing through races, crashes and disk faults.
 - That helpful suggestions are found at all, which is compared with brute force on small cases. Marks on posts that another condition keeps out are tested to make it no worse, and useful posts that are too far off to make no difference.
 - A search's health, which posts it wants, and which near misses are picked each week, including that a parcel takes just one of a search's places.
 - That no other reply gives away what a buyer searches for, sees or marks. NOTES.md says what ids, and the time that a reply takes, can show.
 
-src/model.tests plays random histories against a plain model. Two buyers save and delete searches, set and clear marks, and accept or put off suggestions, with pauses from a day to over a year. It compares their inboxes, searches, near misses, health and acceptances, checks each suggestion's lists, and retries each of their writes.
+src/model.tests plays random histories against a plain model. Two scouts post parcels and set their standings. Two buyers save and delete searches, set and clear marks, and accept or put off suggestions, with pauses from a day to over a year. It compares their inboxes, searches, near misses, health and acceptances, checks each suggestion's lists and each narrowed list, and retries each of the buyers' writes.
 
-slow/largest.sh runs the built server with a full region of 50,000 posts, all marked. On four cores, its largest set of suggestions took 0.5 s and was 59 MB, and its largest acceptance took 0.4 s. A slower machine may take several seconds.
+slow/largest.sh runs the built server with a full region of 50,000 posts, all marked and then all sold, and with another whose posts are all of one parcel. On four cores, its largest set of suggestions took 0.7 s and was 64 MB, its largest acceptance took 0.6 s, and a narrowed list that passed over a whole region took 0.1 s. A slower machine may take several seconds.
