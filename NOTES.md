@@ -1,10 +1,7 @@
 # Notes
 
 ## Open questions
-The spec and the tickets leave these open. Each has the answer that the program gives today.
-
-- **May a post of `1-23` take `12-3` off the market?** Yes. Separators don't count, so they're one parcel, and the earlier post is `replaced` for good. If a county has both numbers, only the one that was posted last is sent to new searches.
-- **Does a retried write give a post's present standing?** No. It gets its first reply, like any other retry.
+None.
 
 ## Rules that must always hold
 1. A suggestion lists exactly the past posts that it would add and remove, and what I accept is what I was shown.
@@ -22,9 +19,10 @@ The spec and the tickets leave these open. Each has the answer that the program 
 ## Other rules
 - An admin says who is a scout or a buyer. One server is one homebuilder.
 - A post can't be edited. A parcel may be posted again, as to correct it or when its price drops, and that's a new post to deliver.
-- A post is `replaced`, for good, once its parcel has a later post in that region, by order of posting. A parcel's latest post starts as `current`, and any scout may set it to `sold`, `withdrawn` or `current`. Setting the standing that it has changes nothing, and a replaced post keeps its `set_by` and `set_at`.
+- A post is `replaced`, for good, once its parcel has a later post in that region, by order of posting. That goes for two numbers that count as one parcel, so posting `1-23` takes `12-3` off the market. A parcel's latest post starts as `current`, and any scout may set it to `sold`, `withdrawn` or `current`. Setting the standing that it has changes nothing, and a replaced post keeps its `set_by` and `set_at`.
 - A request to set a standing is refused for its caller (403), then its value (400), then an unknown post (404), and then a replaced one (409). An empty `?standing=` gets 400.
 - A post that goes back to `current` is delivered by that write, at the top of the inbox, to each buyer who has a matching search and hasn't seen it. The scout's reply doesn't show whether anyone got it.
+- A retried write gets its first reply, so it may show a standing that has since changed.
 - A near miss counts as seen, so a change that admits one lists it as gained, but doesn't put it in the inbox. A post isn't seen if it was only listed in a suggestion, or was passed over for not being current.
 - What a buyer was shown stays in their lists and can be marked, whatever its standing.
 - Health, which posts are wanted, the protection of useful parcels and which suggestions are offered don't depend on standing. Matches and a suggestion's lists cover every post. A change of standing doesn't put a suggestion out of date, and accepting delivers the gained posts that are current and unseen at that moment.

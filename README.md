@@ -58,6 +58,8 @@ A condition `requires` one of `min_acres`, `max_acres`, `min_price`, `max_price`
 
 Two posts in a region are of the same parcel if their numbers have the same letters and digits, in the same order. Capitals and separators don't count, and leading zeros do. So `12-3` and `1-23` are one parcel, and `042-117` and `42-117` are two.
 
+**Scouts:** where two numbers would otherwise count as one, pad each part to a fixed width, as in `01-23` and `12-03`. Write them that way every time, since `01-23` is a different parcel from `1-23`, and doesn't replace its posts.
+
 To find a suggestion, at most 32 values of a limit are tried in each direction. They come from the marked posts that meet the conditions which that suggestion leaves alone. If there are more, an even spread of them is tried, so a helpful change can be missed.
 
 ## What's proved, and what isn't
