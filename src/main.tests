@@ -405,7 +405,7 @@ test "a maximum rises by up to half of its present value" {
     search = save_search(ann, `[{"requires":{"max_acres":2}}]`)
     expect_one_offer(ann, search, `{"max_acres":3.00}`, gaining: "A")
     expect ann.post(best_offer(ann, search), "").status() == 200
-    expect_one_offer(ann, search, `{"max_acres":3.01}`, gaining: "B")
+    expect_one_offer(ann, search, `{"max_acres":3.10}`, gaining: "B")
   })
 }
 
@@ -678,13 +678,139 @@ test "a search learns as much from sold land" {
     expect advice.json_at("health") == before.json_at("health")
     expect advice.int_at("health.useful") == 1 and advice.int_at("health.not_useful") == 2
     expect column(advice, "id", "suggestions") == column(before, "id", "suggestions")
-    floor = `{"requires":{"min_price":500001},"essential":false}`
-    cap = `{"requires":{"max_price":699999},"essential":false}`
+    floor = `{"requires":{"min_price":510000},"essential":false}`
+    cap = `{"requires":{"max_price":690000},"essential":false}`
     expect advice.int_at("suggestions.size") == 3
     for i, conditions in ["[{floor},{cap}]", "[{cap}]", "[{floor}]"] {
       expect advice.json_at("suggestions.{i}.conditions") == conditions
       expect not parcels(advice, "suggestions.{i}.lost").contains("600000")
     }
+  })
+}
+
+// Expects a search's suggestions to leave it with these requirements, best first.
+fn expect_offers(buyer: TestClient, search: Str, offers: [Str]) -> ignorable Reply {
+  advice = buyer.get("{search}/suggestions")
+  expect advice.int_at("suggestions.size") == offers.size
+  for i, offer in offers {
+    expect requirements(advice, "suggestions.{i}.conditions") == offer
+  }
+
+  advice
+}
+
+fn requirements(reply: Reply, list: Str) -> Text {
+  var found = List<Text>()
+  for i in 0..reply.int_at("{list}.size") { found.push(reply.json_at("{list}.{i}.requires")) }
+  found.join(" ")
+}
+
+// Posts a lot, which the buyer draws as a near miss and marks.
+fn draw_and_mark(scout: TestClient, buyer: TestClient, search: Str, lot: Lot, verdict: Str) {
+  id = post(scout, lot)
+  expect buyer.post("{search}/near-misses", "").contains(id)
+  mark(buyer, id, verdict)
+}
+
+test "a round figure is what's shown, listed, saved and delivered by" {
+  with_server(() => {
+    (sam, ann) = (hire_scout("sam"), hire_buyer("ann"))
+    search = save_search(ann, up_to_500k)
+    draw_and_mark(sam, ann, search, Lot { parcel: "512500", price: 512_500 }, "useful")
+    posted = post_at(sam, [520_000, 520_001])
+    expect_one_offer(ann, search, `{"max_price":520000}`, gaining: "512500 520000")
+
+    expect ann.post(best_offer(ann, search), "").json_at("delivered") == json.encode([posted[0]])
+    expect requirements(ann.get(search), "conditions") == `{"max_price":520000}`
+    expect parcels(ann.get("/inbox")) == "520000"
+  })
+}
+
+test "a limit that a suggestion doesn't change isn't rounded" {
+  with_server(() => {
+    (sam, ann) = (hire_scout("sam"), hire_buyer("ann"))
+    search = save_search(ann, `[{"requires":{"min_acres":20}},{"requires":{"max_price":512345}}]`)
+    draw_and_mark(sam, ann, search, Lot { parcel: "A", acres: 14.59, price: 400_000 }, "useful")
+    offered = `{"min_acres":14.00} {"max_price":512345}`
+    expect_offers(ann, search, [offered])
+    expect ann.post(best_offer(ann, search), "").status() == 200
+    expect requirements(ann.get(search), "conditions") == offered
+  })
+}
+
+test "acres are rounded to two significant digits, wherever the point is" {
+  (limit, acres, offered) = each(
+    (`{"min_acres":10}`, 9.99, `{"min_acres":9.90}`),
+    (`{"min_acres":0.5}`, 0.37, `{"min_acres":0.37}`),
+    (`{"max_acres":90}`, 99.01, `{"max_acres":100.00}`),
+  )
+
+  with_server(() => {
+    (sam, ann) = (hire_scout("sam"), hire_buyer("ann"))
+    search = save_search(ann, "[\{\"requires\":{limit}}]")
+    draw_and_mark(sam, ann, search, Lot { parcel: "A", acres }, "useful")
+    expect_one_offer(ann, search, offered, gaining: "A")
+  })
+}
+
+test "an added minimum rounds up and an added maximum down, in the order of their exact figures" {
+  with_server(() => {
+    (sam, ann) = (hire_scout("sam"), hire_buyer("ann"))
+    search = save_search(ann, "[]")
+    posted = post_at(sam, [100_000, 500_000, 600_000, 700_000])
+    mark(ann, posted[2], "useful")
+    for id in [posted[1], posted[3]] { mark(ann, id, "not_useful") }
+    (floor, cap) = (`{"min_price":510000}`, `{"max_price":690000}`)
+    expect_offers(ann, search, ["{floor} {cap}", cap, floor])
+  })
+}
+
+test "a round figure may lose an unmarked post, which is listed" {
+  with_server(() => {
+    (sam, ann) = (hire_scout("sam"), hire_buyer("ann"))
+    search = save_search(ann, "[]")
+    posted = post_at(sam, [300_000, 995_000, 1_000_000])
+    mark(ann, posted[0], "useful")
+    mark(ann, posted[2], "not_useful")
+    advice = expect_offers(ann, search, [`{"max_price":990000}`])
+    expect parcels(advice, "suggestions.0.lost") == "995000 1000000"
+
+    // Once that post is useful, only the exact figure is safe.
+    stale = best_offer(ann, search)
+    mark(ann, posted[1], "useful")
+    expect ann.post(stale, "").status() == 409
+    expect_offers(ann, search, [`{"max_price":999999}`])
+    expect ann.post(best_offer(ann, search), "").status() == 200
+    expect parcels(ann.get("{search}/matches")) == "995000 300000"
+  })
+}
+
+test "a figure stays exact if the round one would let in an unwanted post" {
+  with_server(() => {
+    (sam, ann) = (hire_scout("sam"), hire_buyer("ann"))
+    search = save_search(ann, up_to_500k)
+    draw_and_mark(sam, ann, search, Lot { parcel: "A", price: 512_500 }, "useful")
+    draw_and_mark(sam, ann, search, Lot { parcel: "B", price: 518_000 }, "not_useful")
+    expect_one_offer(ann, search, `{"max_price":512500}`, gaining: "A")
+  })
+}
+
+test "a figure stays exact if nothing would match the round one" {
+  with_server(() => {
+    (sam, ann) = (hire_scout("sam"), hire_buyer("ann"))
+    search = save_search(ann, "[]")
+    mark(ann, post_at(sam, [695_000, 700_000])[1], "not_useful")
+    expect_offers(ann, search, [`{"max_price":699999}`])
+  })
+}
+
+test "a figure stays exact if the round one would loosen its limit by more than half" {
+  with_server(() => {
+    (sam, ann) = (hire_scout("sam"), hire_buyer("ann"))
+    search = save_search(ann, `[{"requires":{"max_price":350000}}]`)
+    draw_and_mark(sam, ann, search, Lot { parcel: "A", price: 524_000 }, "useful")
+    expect_one_offer(ann, search, `{"max_price":524000}`, gaining: "A")
+    expect ann.post(best_offer(ann, search), "").status() == 200
   })
 }
 

@@ -7,15 +7,24 @@ import ./conditions { Condition, flaw, matches, Requirement, Subject }
 import ./health
 import ./history { PastPost, useful_parcels }
 import ./preview { Preview }
+import ./rounding
 
 const max_suggestions = 5
 
-// Returns the best changes first, each on a different subject or pair of subjects.
+// Changes are chosen and ordered by their exact figures, and only then rounded.
 pub fn suggestions(conditions: [Condition], past: [PastPost]) -> List<Preview> {
   claim every shown in result {
     preview.preview(conditions, shown.conditions, past) == some(shown)
   }
 
+  best_changes(conditions, past).map(exact => {
+    rounding.offer(conditions, exact, past) else panic("only safe changes are ranked")
+  })
+}
+
+// Returns the conditions after each of the best changes, with exact figures. The best comes first,
+// and each is on a different subject or pair of subjects.
+fn best_changes(conditions: [Condition], past: [PastPost]) -> List<List<Condition>> {
   judge = Judge(conditions, past)
   evidence = Evidence(conditions, past)
   var sieve = Sieve { past }
@@ -35,9 +44,7 @@ pub fn suggestions(conditions: [Condition], past: [PastPost]) -> List<Preview> {
   }
 
   trials.sort_by(trial => trial.rank)
-  trials.first_items(max_suggestions).map(trial => {
-    preview.preview(conditions, trial.after, past) else panic("only safe changes are ranked")
-  })
+  trials.first_items(max_suggestions).map(trial => trial.after)
 }
 
 fn posts_where(past: [PastPost], is_included: fn(PastPost) -> Bool) -> BitSet {

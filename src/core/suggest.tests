@@ -66,7 +66,7 @@ test "a noisy search is tightened, but not past a useful post" {
     posted("d", lot(price: 800), :not_useful),
   ]
 
-  expect proposed([must(:max_price(900))], past) == [
+  expect best_changes([must(:max_price(900))], past) == [
     [must(:max_price(799)), wish(:min_price(651))],
     [must(:max_price(900)), wish(:min_price(651))],
     [must(:max_price(799))],
@@ -80,8 +80,21 @@ test "the change that loses the fewest unmarked posts comes first" {
     posted("c", lot(price: 800, utilities: [:water]), :not_useful),
   ]
 
-  expect proposed([], past)
+  expect best_changes([], past)
     == [[wish(:utility(:sewer))], [wish(:min_price(801))], [wish(:max_price(799))]]
+}
+
+test "a change keeps its place, though its round figure loses more posts than the next change" {
+  past = [
+    posted("a", lot(), :useful),
+    posted("b", lot(price: 795)),
+    posted("c", lot(price: 795)),
+    posted("d", lot(utilities: [:water])),
+    posted("e", lot(price: 800, utilities: [:water]), :not_useful),
+  ]
+
+  expect proposed([], past) == [[wish(:max_price(790))], [wish(:utility(:sewer))]]
+  expect suggestions([], past).map(shown => ids(shown.lost)) == ["b c e", "d e"]
 }
 
 test "nothing is suggested without a reason, or a way to tell the posts apart" {
@@ -102,7 +115,7 @@ test "near misses that were turned down don't hide a price limit, or push it too
   search = [wish(:utility(:sewer))]
   past = [posted("fine", lot(price: 521)), posted("dud", lot(price: 525), :not_useful)]
   cheap = each(List<PastPost>(), [posted("cheap", lot(price: 50))])
-  expect proposed(search, turned_down() + past + cheap) == [search + [wish(:max_price(524))]]
+  expect best_changes(search, turned_down() + past + cheap) == [search + [wish(:max_price(524))]]
 }
 
 test "no history makes the search for changes panic" (
