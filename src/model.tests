@@ -107,8 +107,10 @@ fn random_region(edit rng: Rng) -> Text {
 }
 
 // Searches start with a minimum of 6 acres and a maximum price of 7. Most lots are close to those,
-// and the rest are on either side of half again.
-const sizes: List<F64> = [2.0, 3.0, 4.0, 4.0, 5.0, 5.0, 6.0, 6.0, 7.0, 7.0, 8.0, 8.0]
+// and the rest are on either side of half again. Some sizes are odd, and close enough together for
+// rounding to pass over one.
+const round_sizes: List<F64> = [2.0, 3.0, 4.0, 4.0, 5.0, 5.0, 6.0, 6.0, 7.0, 7.0, 8.0, 8.0]
+const sizes: List<F64> = round_sizes + [4.03, 4.07, 5.03, 5.07, 6.95, 7.05]
 const prices: List<Int> = [4, 4, 5, 5, 6, 6, 7, 7, 8, 8, 10, 11]
 
 // A parcel's number is spelled in two ways, as in "A-7" and "a7".
@@ -267,17 +269,18 @@ fn Buyer.draw(edit self, market: Market, path: Str) {
   expect reply.items == this_week.map(id => market.item(id, @marks.get(id)))
 }
 
+fn Buyer.wants(self, market: Market, search: Search, id: Str) -> Bool {
+  @marks.get(id) == "useful"
+    and search.distance(market.lots[id]) is not none
+    and not @searches.any((_, other) => other.fits(market.lots[id]))
+}
+
 fn Buyer.health(self, market: Market, search: Search) -> Health {
   matching = market.lots.keys().filter(id => search.fits(market.lots[id]))
   recent_matches = matching.count(id => market.age(id) <= 4 * week)
   useful = matching.count(id => @marks.get(id) == "useful")
   not_useful = matching.count(id => @marks.get(id) == "not_useful")
-  wanted_but_missed = market.lots.count((id, lot) => {
-    @marks.get(id) == "useful"
-      and search.distance(lot) is not none
-      and not @searches.any((_, other) => other.fits(lot))
-  })
-
+  wanted_but_missed = market.lots.keys().count(id => @wants(market, search, id))
   Health {
     too_quiet: recent_matches < 4 or wanted_but_missed > 0,
     too_noisy: 3 * not_useful > useful,
@@ -307,6 +310,73 @@ fn is_reordered(these: [Term], others: [Term]) -> Bool {
   these.size == others.size and others.all(term => these.has(term))
 }
 
+// Steps until a figure is written with at most two significant digits.
+fn first_round(figure: Int, step: Int) -> Int {
+  var at = figure
+  while "{at}".trim_chars("0").size > 2 { at += step }
+  at
+}
+
+fn level(need: Need) -> Int? {
+  match need {
+    :min_acres(acres) | :max_acres(acres) => hundredths(acres)
+    :min_price(price) | :max_price(price) => price
+    :zoning(_) | :utility(_) => none
+  }
+}
+
+// What a change would lead to if its limit went on, in the same direction, to a round figure.
+fn Change.rounded(self) -> Term? {
+  to = try @to
+  figure = level(to.requires) else return to
+  rises = match @from {
+    some(from) => level(from.requires) is some(was) and was < figure
+    none => to.requires is :min_acres(_) | :min_price(_)
+  }
+
+  round = first_round(figure, if rises { 1 } else { -1 })
+  requires: Need = match to.requires {
+    :min_acres(_) => :min_acres(F64(round) / 100.0)
+    :max_acres(_) => :max_acres(F64(round) / 100.0)
+    :min_price(_) => :min_price(round)
+    else => :max_price(round)
+  }
+
+  Term { ..to, requires }
+}
+
+fn Change.is_loosened_far(self) -> Bool {
+  from = level((@from else return false).requires) else return false
+  to = @to else return true
+  figure = level(to.requires) else return true
+  if to.requires is :min_acres(_) | :min_price(_) {
+    2 * figure < from
+  } else {
+    2 * figure > 3 * from
+  }
+}
+
+// An offer has odd figures only if round ones would be poorer, or would break a rule.
+fn Buyer.check_figures(self, market: Market, before: Search, offer: Offer) {
+  changes = offer.changes.map(change => Change { ..change, to: change.rounded() })
+  if changes == offer.changes { return }
+
+  untouched = offer.conditions.filter(term => before.conditions.has(term))
+  round = Search { ..before, conditions: untouched + changes.filter_map(change => change.to) }
+  exact = Search { ..before, conditions: offer.conditions }
+  expect market.fitting_only(round, exact).any(id => @marks.get(id) == "not_useful")
+    or market.fitting_only(exact, round).any(id => @wants(market, before, id))
+    or not market.lots.any((_, lot) => round.fits(lot))
+    or market.fitting_only(before, round).any(id => @likes_parcel(market, id))
+    or changes.any(change => change.is_loosened_far())
+}
+
+fn Buyer.likes_parcel(self, market: Market, id: Str) -> Bool {
+  @marks.any((other, verdict) => {
+    verdict == "useful" and is_same_parcel(market.lots[other], market.lots[id])
+  })
+}
+
 fn Buyer.check_offer(self, market: Market, before: Search, offer: Offer, edit rng: Rng) {
   after = Search { ..before, conditions: offer.conditions }
   expect offer.gained == @listed(market, market.fitting_only(after, before))
@@ -318,12 +388,8 @@ fn Buyer.check_offer(self, market: Market, before: Search, offer: Offer, edit rn
   expect is_reordered(offer.changes.filter_map(change => change.from), dropped)
   expect is_reordered(offer.changes.filter_map(change => change.to), added)
 
-  for id, verdict in @marks {
-    if verdict == "useful" {
-      expect offer.lost.all(item => not is_same_parcel(market.lots[item.id], market.lots[id]))
-    }
-  }
-
+  @check_figures(market, before, offer)
+  expect not offer.lost.any(item => @likes_parcel(market, item.id))
   expect offer.gained.all(item => before.distance(market.lots[item.id]) is not none)
   for _ in 0..100 {
     lot = Lot { ..random_lot(edit rng), region: before.region }
