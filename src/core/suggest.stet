@@ -17,6 +17,12 @@ pub fn suggestions(conditions: [Condition], past: [PastPost]) -> List<Preview> {
     preview.preview(conditions, shown.conditions, past) == some(shown)
   }
 
+  // Each change that was chosen is offered, in its own place.
+  claim result.size == best_changes(conditions, past).size
+  claim every at, exact in best_changes(conditions, past) {
+    rounding.offer(conditions, exact, past) == some(result[at])
+  }
+
   best_changes(conditions, past).map(exact => {
     rounding.offer(conditions, exact, past) else panic("only safe changes are ranked")
   })
