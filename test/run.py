@@ -95,7 +95,7 @@ def loosen_a_silent_search(buyer):
     assert call(buyer, "GET", f"{large}/matches")["items"] == []
 
     [best] = call(buyer, "GET", f"{large}/suggestions")["suggestions"]
-    assert len(best["gained"]) == POSTS
+    assert len(best["gained"]) == POSTS and best["conditions"][0]["requires"] == {"min_acres": 55}
     accepted = call(buyer, "POST", f"{large}/suggestions/{best['id']}/accept")
     assert len(accepted["delivered"]) == POSTS - 3
 
@@ -129,11 +129,12 @@ def sell_every_parcel(scout, buyer, ids):
 
 
 def fill_a_region_with_one_parcel(scout, buyer):
-    """All but its last post are replaced, and a suggestion still lists them."""
-    post = dict(random_post(0), region="south", price=600_000)
+    """All but its last post are replaced, and a suggestion still lists them. Its figure stays
+    exact, since 530,000 would loosen the limit by more than half."""
+    post = dict(random_post(0), region="south", price=524_000)
     call_at_once(scout, [("POST", "/posts", post)] * (POSTS - 1), 201)
     latest = call(scout, "POST", "/posts", post, 201)["id"]
-    cheap = dict(search({"max_price": 500_000}), region="south")
+    cheap = dict(search({"max_price": 350_000}), region="south")
     path = "/searches/" + call(buyer, "POST", "/searches", cheap, 201)["id"]
     [near_miss] = call(buyer, "POST", f"{path}/near-misses")["items"]
     assert near_miss["id"] == latest
@@ -141,6 +142,7 @@ def fill_a_region_with_one_parcel(scout, buyer):
     call(scout, *set_standing(latest, "withdrawn"))
 
     [best] = call(buyer, "GET", f"{path}/suggestions")["suggestions"]
+    assert best["conditions"][0]["requires"] == {"max_price": 524_000}
     assert [post["standing"] for post in best["gained"]] == ["replaced"] * (POSTS - 1) + ["withdrawn"]
     assert call(buyer, "POST", f"{path}/suggestions/{best['id']}/accept")["delivered"] == []
     call(buyer, "POST", "/searches", dict(search(), region="south"), 201)
@@ -155,7 +157,7 @@ try:
     admin = call(None, "POST", "/login", {"name": "admin", "password": PASSWORD})["token"]
     sam, sue, ann, bo, cy = (hire(admin, name) for name in ["sam", "sue", "ann", "bo", "cy"])
     call_at_once(sam, [("POST", "/posts", random_post(i)) for i in range(1, POSTS)], 201)
-    call(sam, "POST", "/posts", dict(random_post(0), acres=55), 201)
+    call(sam, "POST", "/posts", dict(random_post(0), acres=55.55), 201)
     if POSTS == MAX_POSTS:
         call(sam, "POST", "/posts", random_post(POSTS), 409)
     call(sam, "GET", "/posts?limit=200")
