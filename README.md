@@ -62,9 +62,11 @@ Two posts in a region are of the same parcel if their numbers have the same lett
 
 To find a suggestion, at most 32 values of a limit are tried in each direction. They come from the marked posts that meet the conditions which that suggestion leaves alone. If there are more, an even spread of them is tried, so a helpful change can be missed.
 
+Suggestions are chosen and ordered by those exact values. Each limit that one moves or adds then goes on, in the same direction, to the first figure with at most two significant digits. So a maximum that's raised to 512500 is offered as 520000, and a minimum that's lowered to 14.59 acres as 14. A suggestion keeps all of its exact figures if round ones would let in a post marked not useful, miss a post that the search wants, match nothing, drop a useful parcel or loosen a limit by more than half. No other limit is rounded.
+
 ## What's proved, and what isn't
 
-Every suggestion goes through one function, in src/core/preview.stet, when it's shown and again when it's accepted. That function checks the change on every call, and refuses an unsafe one. The code that looks for changes isn't proved, and its request fails if it proposes one that's refused.
+Every suggestion goes through one function, in src/core/preview.stet, when it's shown and again when it's accepted. That function checks the change on every call, and refuses an unsafe one. The code that looks for changes isn't proved, and its request fails if it proposes one that's refused both with round figures and with exact ones.
 
 **Proved of every route,** including any that's added later (src/state.stet and src/stored.stet)
 - A current post that matches one of a buyer's searches is put in their inbox by the same write that makes it match or makes it current, unless they've already seen it. Nothing else is put there.
@@ -77,6 +79,9 @@ Every suggestion goes through one function, in src/core/preview.stet, when it's 
 - Of all the region's stored posts, however old, a suggestion lists exactly those that start matching and those that stop, each once.
 - It names one or two changes, and they're all that differs between the old conditions and the new. It drops no limit, loosens none by more than half, loosens no essential, and drops no post of a parcel that this buyer marked useful.
 - The check refuses nothing else. Any change to one or two conditions passes if it keeps those rules, has one condition of each kind, and puts no minimum above its maximum.
+- Each change that's chosen is offered, in the same order. Rounding can't make the check refuse one that it would have passed.
+- A suggestion's figures are the exact ones or the round ones, and never a mix. In the round ones, each limit that's moved or added is at the first round figure in its direction, and a condition that the change leaves alone is just as it was.
+- The round ones are offered unless they'd match an unwanted post that the exact ones keep out, miss a wanted post that those admit, match no past post, or fail the check. In those cases, the exact ones are.
 - Accepting a suggestion saves a change that has the same id, with lists that are exact at that moment, and its conditions are the ones in the reply.
 - Accepting delivers exactly the gained posts that are current and that the buyer hadn't seen, and nothing to anyone else.
 - A post that's rated as a near miss fails one or two conditions, and no essential one.
@@ -89,7 +94,8 @@ Every suggestion goes through one function, in src/core/preview.stet, when it's 
 - They take the store's word for what it does, and for its ids being in the order of posting.
 - They assume that two different suggestions never share an id. An id is a hash of the conditions, changes and lists, which is only tested.
 - They're about data that only these routes have written, starting from a new server. Nothing checks data from elsewhere for undelivered matches, or for conditions that repeat or contradict each other.
-- They share with the code its meaning of a condition, its kinds of condition, and its test of which parcel numbers are the same.
+- They share with the code its meaning of a condition, its kinds of condition, which posts are wanted or unwanted, and its test of which parcel numbers are the same.
+- What's proved of rounding ends at the list that src/core/suggest.stet returns. That the reply has all of that list, in order, is only tested.
 - They cover requests that get as far as an answer, and end at the value that's written out as JSON. In a suggestion's lists, they cover the posts' ids.
 
 **Checked at run time**
@@ -107,6 +113,6 @@ Every suggestion goes through one function, in src/core/preview.stet, when it's 
 - A search's health, which posts it wants, and which near misses are picked each week, including that a parcel takes just one of a search's places.
 - That no other reply gives away what a buyer searches for, sees or marks. NOTES.md says what ids, and the time that a reply takes, can show.
 
-src/model.tests plays random histories against a plain model. Two scouts post parcels and set their standings. Two buyers save and delete searches, set and clear marks, and accept or put off suggestions, with pauses from a day to over a year. It compares their inboxes, searches, near misses, health and acceptances, checks each suggestion's lists and each narrowed list, and retries each of the buyers' writes.
+src/model.tests plays random histories against a plain model. Two scouts post parcels and set their standings. Two buyers save and delete searches, set and clear marks, and accept or put off suggestions, with pauses from a day to over a year. It compares their inboxes, searches, near misses, health and acceptances, checks each suggestion's lists, that any odd figure in it has a reason, and each narrowed list, and retries each of the buyers' writes.
 
-slow/largest.sh runs the built server with a full region of 50,000 posts, all marked and then all sold, and with another whose posts are all of one parcel. On four cores, its largest set of suggestions took 0.7 s and was 64 MB, its largest acceptance took 0.6 s, and a narrowed list that passed over a whole region took 0.1 s. A slower machine may take several seconds.
+slow/largest.sh runs the built server with a full region of 50,000 posts, all marked and then all sold, and with another whose posts are all of one parcel. On four cores, its largest set of suggestions took 0.7 to 0.9 s and was 64 MB, its largest acceptance took 0.6 s, and a narrowed list that passed over a whole region took 0.1 s. A slower machine may take several seconds.
