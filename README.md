@@ -66,36 +66,46 @@ Suggestions are chosen and ordered by those exact values. Each limit that one mo
 
 ## What's proved, and what isn't
 
-Every suggestion goes through one function, in src/core/preview.stet, when it's shown and again when it's accepted. That function checks the change on every call, and refuses an unsafe one. The code that looks for changes isn't proved, and its request fails if it proposes one that's refused both with round figures and with exact ones.
+The code that chooses and ranks changes isn't proved. So every suggestion goes through one safety check, in src/core/preview.stet, when it's shown and again when it's accepted. If a chosen change fails that check both with round figures and with exact ones, the request fails.
+
+Below, a *limit* is a minimum or maximum on acres or price. A post is *unwanted* if the buyer marked it not useful. A search *wants* a post that's marked useful and nearly matches it, if none of that buyer's searches matches the post.
 
 **Proved of every route,** including any that's added later (src/state.stet and src/stored.stet)
 - A current post that matches one of a buyer's searches is put in their inbox by the same write that makes it match or makes it current, unless they've already seen it. Nothing else is put there.
 - The record that a buyer was shown a post is never replaced or removed. To deliver a post is to add that record, so none is delivered twice.
 - A post is put in an inbox, or recorded as a near miss, only if it's current: it isn't sold or withdrawn, and no post of its parcel in that region has a later id. For a post that has just been made or put back on the market, that's checked on every call.
-- A saved search keeps its region, and only one or two of its conditions change at a time. No limit is dropped, or loosened by more than half of its value. No essential condition is loosened, even for a parcel that's yet to be posted, and no post of a parcel that its buyer marked useful stops matching.
+- A saved search keeps its region, and only one or two of its conditions change at a time. No change drops a limit, or loosens it by more than half of its present value. No essential condition is loosened, even for a parcel that's yet to be posted, and no post of a parcel that its buyer marked useful stops matching.
 - Only its buyer changes a search or a mark or records a near miss, only an admin sets roles, only a scout posts or sets a standing, and a post's facts never change.
 
 **Proved of suggestions** (src/suggestions.stet and src/core/)
 - Of all the region's stored posts, however old, a suggestion lists exactly those that start matching and those that stop, each once.
 - It names one or two changes, and they're all that differs between the old conditions and the new. It drops no limit, loosens none by more than half, loosens no essential, and drops no post of a parcel that this buyer marked useful.
-- The check refuses nothing else. Any change to one or two conditions passes if it keeps those rules, has one condition of each kind, and puts no minimum above its maximum.
-- Each change that's chosen is offered, in the same order. Rounding can't make the check refuse one that it would have passed.
-- A suggestion's figures are the exact ones or the round ones, and never a mix. In the round ones, each limit that's moved or added is at the first round figure in its direction, and a condition that the change leaves alone is just as it was.
-- The round ones are offered unless they'd match an unwanted post that the exact ones keep out, miss a wanted post that those admit, match no past post, or fail the check. In those cases, the exact ones are.
-- Accepting a suggestion saves a change that has the same id, with lists that are exact at that moment, and its conditions are the ones in the reply.
+- The safety check refuses nothing else. Any change to one or two conditions passes if it keeps those rules, has one condition of each kind, and puts no minimum above its maximum.
+- Accepting saves just the conditions that were shown, and only if the lists that were shown are still exact.
 - Accepting delivers exactly the gained posts that are current and that the buyer hadn't seen, and nothing to anyone else.
-- A post that's rated as a near miss fails one or two conditions, and no essential one.
+
+**Proved of rounding** (src/core/rounding.stet and src/core/suggest.stet)
+
+These hold of the suggestions as they're worked out. That the reply has just those suggestions, in that order, is only tested.
+- Rounding loses none of the chosen changes, and keeps their order.
+- It takes each limit that's moved or added on to the first round figure in its direction, and leaves every other condition as it was.
+- A suggestion keeps its exact figures if the round ones would match an unwanted post that the exact ones keep out, miss a wanted post that they admit, match no past post, or fail the safety check. Otherwise it has the round ones. It never has a mix.
+
+**Proved of near misses** (src/core/nearness.stet)
+- The code that rates a post calls it near only if it fails one or two conditions, and no essential one. That a buyer is shown only posts with that rating is only tested.
 
 **Proved of privacy** (src/main.stet and src/privacy.stet)
-- What a buyer's searches say, and whether each mark is useful or not, are opened only for that buyer, apart from two functions that match new posts and check each write. Which posts they were shown or have marked isn't covered, and keeping that private is only tested.
-- Looking up a search gives the same answer or refusal whatever other buyers have saved. The history that suggestions and health are worked out from doesn't depend on other buyers' marks.
+
+Nobody else can see a buyer's searches, inbox or marks, but that's mostly only tested. No proof stops a route from giving away which regions they search, which posts match or were shown to them, or how they marked a post. These parts are proved:
+- A search's name and conditions are read out only for its buyer, and for two functions that match posts and check each write.
+- Looking up a search gives the same answer or refusal whatever other buyers have saved.
+- The history that a buyer's suggestions and health are worked out from doesn't depend on other buyers' marks.
 
 **Where the proofs stop**
 - They take the store's word for what it does, and for its ids being in the order of posting.
 - They assume that two different suggestions never share an id. An id is a hash of the conditions, changes and lists, which is only tested.
 - They're about data that only these routes have written, starting from a new server. Nothing checks data from elsewhere for undelivered matches, or for conditions that repeat or contradict each other.
 - They share with the code its meaning of a condition, its kinds of condition, which posts are wanted or unwanted, and its test of which parcel numbers are the same.
-- What's proved of rounding ends at the list that src/core/suggest.stet returns. That the reply has all of that list, in order, is only tested.
 - They cover requests that get as far as an answer, and end at the value that's written out as JSON. In a suggestion's lists, they cover the posts' ids.
 
 **Checked at run time**
@@ -109,9 +119,9 @@ Every suggestion goes through one function, in src/core/preview.stet, when it's 
 - That standing makes no difference to health, or to which suggestions are offered.
 - That a search changes only when its buyer accepts a suggestion, and that a suggestion which is still on offer can be accepted.
 - Delivery, acceptance and changes of standing through races, crashes and disk faults.
-- That helpful suggestions are found at all, which is compared with brute force on small cases. Marks on posts that another condition keeps out are tested to make it no worse, and useful posts that are too far off to make no difference.
+- That helpful suggestions are found at all, and are ranked by their exact figures. The best one is compared with brute force on small cases. Marks on posts that another condition keeps out don't make it worse, and useful posts that are too far off make no difference.
 - A search's health, which posts it wants, and which near misses are picked each week, including that a parcel takes just one of a search's places.
-- That no other reply gives away what a buyer searches for, sees or marks. NOTES.md says what ids, and the time that a reply takes, can show.
+- That no reply gives anyone else what a buyer searches for, sees or marks. NOTES.md says what ids, and the time that a reply takes, can show.
 
 src/model.tests plays random histories against a plain model. Two scouts post parcels and set their standings. Two buyers save and delete searches, set and clear marks, and accept or put off suggestions, with pauses from a day to over a year. It compares their inboxes, searches, near misses, health and acceptances, checks each suggestion's lists, that any odd figure in it has a reason, and each narrowed list, and retries each of the buyers' writes.
 
