@@ -49,3 +49,35 @@ I planted three slips in a copy, and saw each at work in its built server while 
 - A route told a member with no role which posts a buyer had marked useful. A private mark can be compared with a guess without being opened, and it has only two values.
 - That route also listed the buyers who search a region, which any code can read from the index.
 - A draw showed a near miss that failed an essential condition. The claim is about rating one post, and not about which posts are drawn.
+
+## 2027-01-09, second review, at 1ae726b
+
+The code hasn't changed, so the three bugs above are still open. I looked where that review didn't, and saw one more bug on the built server, and a third case of its bug 3. Neither breaks the spec's rules, or loses data.
+
+### Bugs, worst first
+
+**4. Removing an unwanted post counts toward a suggestion even when the search isn't noisy.** So a search that's only too quiet can be offered nothing but a change that loses most of its matches.
+- Input: a search with `zoning` residential and multifamily is sent 3 residential posts and 101 multifamily ones, of different parcels and otherwise alike. Its buyer marks the 3 useful, and one multifamily post not useful. It isn't noisy, and has no suggestions. She then draws a `mixed_use` near miss and marks it useful, and it's `too_quiet` and still not `too_noisy`.
+- Right answer: residential, multifamily and mixed use, which gains that post and loses none. NOTES.md makes a suggestion's margin of the wanted posts that it admits and the unwanted ones that it removes "from a noisy search", and breaks a tie by losing fewer other posts.
+- What it did: its only suggestion is residential and mixed use, which loses 101 of her 104 matches. The lists are exact, but she can't take the gain without the loss unless she clears her not-useful mark or saves another search.
+- A second input: a search with `max_price` 500000 has three useful posts at 400000 and a not-useful one at 300000. Its near misses are 510000, not useful, and 520000, useful. It isn't noisy, and one wanted post doesn't outnumber one unwanted, so it should get no suggestion. It's offered `max_price` 520000 with `min_price` 310000. In my random histories, 119 of the 4,333 suggestions for searches that weren't noisy were of this kind.
+- The brute-force test in src/core/suggest.tests counts as the program does, so the owner may have meant this. If so, NOTES.md should say that removals count for any search once a wanted post is admitted.
+
+**3, again. A retried join is told that its name is taken.**
+- Input: `POST /join` twice, with the same body and `idempotency-key`.
+- Right answer: 200 both times, since NOTES.md says "A retried write gets its first reply".
+- What it did: 200, and then 409 `taken`. Someone whose first reply was lost is led to think that the name is another's, though they can log in. A retried `POST /logout` gets 401 in place of its 204.
+
+### For the owner to decide
+I reproduced each of these, and they could hurt a user.
+- **An admin can never be shut out, and no password can be changed.** README.md and NOTES.md don't say so. After a restart with a new `ADMIN_PASSWORD`, the old one still logs in and the new one gets 401. After a restart with a new `ADMIN_NAME`, the new admin took away the first one's roles. The first, on their old token, gave them back to themselves, read the posts and took away a buyer's role. No route ends another's sessions either, so a leaked admin password is good for ever.
+- **Rounding can leave the top suggestion with a change that does nothing.** A search with no conditions is sent posts at 600000 (useful), 695000 (not useful, and the only one without water), 697000 and 700000 (not useful). The first suggestion is `max_price` 690000 with water added, and the second is that maximum alone, with the same lists. It follows the ticket, which orders by exact figures, but water then only shuts out future posts. Five of 14,874 random two-condition suggestions had such a change.
+- **A price that no longer stands still pulls a limit up.** With `max_price` 500000, a buyer marks a near miss at 740000 useful. That parcel is posted again at 490000, and reaches her inbox. She's still offered `max_price` 740000, which gains only the replaced post of a parcel that she already has. NOTES.md says that standing doesn't affect which posts are wanted.
+
+### What else I tried, with no fault found
+- Forty random histories of 2,500 steps against a model of my own, each with three buyers, many searches, two regions, prices up to the limit and two restarts. All 7,540 draws, 12,043 healths and 2,405 acceptances agreed, as did the lists of 26,998 suggestions, with each post's facts, mark, standing and `seen`, and the order of each paged inbox. I didn't compare ranking again.
+- The clock, in simulated scenes: Sunday midnight in a week that spans two years, a step back over that midnight, and a week forward and back with a kill. No week got extra near misses, and reposts and the inbox kept their order. A post made while the clock is fast counts as recent for that much longer. I didn't measure what the gaps between ids give away.
+- Data from before standings (5f9e202) opened with the right standings, inbox, marks and stored replies. That older build then refused the newer data.
+- A journal that couldn't grow gave 507, and kept just the acknowledged posts. Data behind a link worked, and was locked by both paths. A data folder that was replaced in use gave 503, and a changed byte stopped the start.
+- One idempotency key from sixteen callers at once, two scouts, a new session, and after a kill. Twenty-five odd names, and the README's example.
+- A full region: 48 requests at once for 64 MB of suggestions all finished in 7 s and 1.8 GB, and held up a scout's post for at most 0.13 s. Sixteen buyers were each sent 50,000 posts at once in 4 s. With 100 searches and 50,000 useful marks, accepting took 0.4 s. Pages of 200 posts with the longest notes were full.
