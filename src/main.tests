@@ -7,8 +7,8 @@ import server/scenarios { anonymous, day, kill, Reply, start, TestClient, wait }
 import server/two_worlds
 import ./model
 import ./scene {
-  admin_settings, column, hire_buyer, hire_scout, log_in, Lot, mark, parcels, post, save_search,
-  search_body, set_roles, set_standing, sign_up, standing_body,
+  admin_settings, column, hire_buyer, hire_scout, log_in, Lot, mark, parcels, post, put_roles,
+  save_search, search_body, set_roles, set_standing, sign_up, standing_body,
 }
 
 with scenarios
@@ -24,6 +24,31 @@ test "only an admin sets roles, and only for someone who has joined" {
     expect log_in("admin").put("/people/bo/roles", both).status() == 404
     expect log_in("admin").put("/people/ann/roles", `{"scout":true}`).status() == 400
     set_roles("ann", buyer: true)
+  })
+}
+
+fn start_with_admin(name: Str) {
+  start(["ADMIN_NAME={name}", "ADMIN_PASSWORD={name} has a password"])
+}
+
+test "a new admin replaces the old one, who keeps their other roles" {
+  with_server(() => {
+    (ann, first) = (hire_buyer("ann"), log_in("admin"))
+    set_roles("admin", scout: true)
+    start_with_admin("boss")
+    boss = log_in("boss")
+    expect put_roles(boss, "ann", buyer: true).status() == 200
+    for former in [first, log_in("admin")] {
+      expect put_roles(former, "ann", buyer: true).status() == 403
+      post(former, Lot { parcel: "A" })
+    }
+
+    expect put_roles(boss, "admin").status() == 200
+    expect first.post("/posts", json.encode(Lot { parcel: "B" })).status() == 403
+    for name in ["admin", "ann", ""] {
+      start_with_admin(name)
+      expect [boss, first, ann].map(by => put_roles(by, "ann").status()) == [200, 403, 403]
+    }
   })
 }
 

@@ -13,9 +13,12 @@ pub fn sign_up(name: Str) -> TestClient { enter("/join", name) }
 
 pub fn log_in(name: Str) -> TestClient { enter("/login", name) }
 
+pub fn put_roles(by: TestClient, name: Str, scout: Bool = false, buyer: Bool = false) -> Reply {
+  by.put("/people/{name}/roles", "\{\"scout\":{scout},\"buyer\":{buyer}}")
+}
+
 pub fn set_roles(name: Str, scout: Bool = false, buyer: Bool = false) {
-  roles = "\{\"scout\":{scout},\"buyer\":{buyer}}"
-  expect log_in("admin").put("/people/{name}/roles", roles).status() == 200
+  expect put_roles(log_in("admin"), name, scout, buyer).status() == 200
 }
 
 pub fn hire_scout(name: Str) -> TestClient {
