@@ -3,12 +3,12 @@ import json
 import tasks
 import server/access_test { Customer }
 import server/request_search
-import server/scenarios { anonymous, day, kill, Reply, start, TestClient, wait }
+import server/scenarios { anonymous, as_user, day, kill, Reply, start, TestClient, wait }
 import server/two_worlds
 import ./model
 import ./scene {
-  admin_settings, column, hire_buyer, hire_scout, log_in, Lot, mark, parcels, post, put_roles,
-  save_search, search_body, set_roles, set_standing, sign_up, standing_body,
+  admin_settings, column, enter, hire_buyer, hire_scout, log_in, Lot, mark, parcels, post,
+  put_roles, save_search, search_body, set_roles, set_standing, sign_up, standing_body,
 }
 
 with scenarios
@@ -49,6 +49,60 @@ test "a new admin replaces the old one, who keeps their other roles" {
       start_with_admin(name)
       expect [boss, first, ann].map(by => put_roles(by, "ann").status()) == [200, 403, 403]
     }
+  })
+}
+
+table Person | login: Str {
+  admin      | "admin"
+  boss       | "boss"
+  loud_boss  | "BOSS"
+  ann        | "ann@example.com"
+}
+
+type AccountEvent = joins(Person) | starts_as(Person) | starts_without_name
+type AccountHistory = List<AccountEvent> where it.size <= 6
+
+// Each account has the password that it was made with, which no other event uses.
+test "only the last admin to be added sets roles, and no password changes" (
+  events: AccountHistory,
+) {
+  with_server(() => {
+    var accounts = Map.of_pairs([(Text("admin"), (log_in("admin"), Text("admin has a password")))])
+    var admin: Text = "admin"
+    for at, event in events {
+      password = "the password of event {at}"
+      name = match event {
+        :joins(person) | :starts_as(person) => person.login
+        :starts_without_name => ""
+      }
+
+      if event is :joins(_) {
+        _ = enter("/join", name, password)
+      } else {
+        start(["ADMIN_NAME={name}", "ADMIN_PASSWORD={password}"])
+      }
+
+      account = name.lower_ascii()
+      if not account.is_empty() and not accounts.has(account) {
+        accounts[account] = (as_user(name).with_login(enter("/login", name, password)), password)
+        if event is :starts_as(_) { admin = account }
+      }
+
+      for other, (session, first_password) in accounts {
+        expect put_roles(session, "admin").status() == if other == admin { 200 } else { 403 }
+        expect enter("/login", other, first_password).status() == 200
+      }
+    }
+  })
+}
+
+test "whatever fails as an admin is replaced, there's just one" {
+  with_server(() => {
+    first = log_in("admin")
+    simulate(() => start_with_admin("boss"))
+    is_added = enter("/login", "boss", "boss has a password").status() == 200
+    expect put_roles(first, "admin").status() == if is_added { 403 } else { 200 }
+    if is_added { expect put_roles(log_in("boss"), "admin").status() == 200 }
   })
 }
 

@@ -4,14 +4,18 @@ import server/scenarios { Reply, TestClient, anonymous, as_user }
 
 pub const admin_settings: List<Text> = ["ADMIN_NAME=admin", "ADMIN_PASSWORD=admin has a password"]
 
-fn enter(path: Str, name: Str) -> TestClient {
-  reply = anonymous().post(path, "name={name}&password={name}+has+a+password", :form)
-  as_user(name).with_login(reply)
+// Joins or logs in.
+pub fn enter(path: Str, name: Str, password: Str) -> Reply {
+  anonymous().post(path, json.object().put("name", name).put("password", password).finish())
 }
 
-pub fn sign_up(name: Str) -> TestClient { enter("/join", name) }
+fn signed_in(path: Str, name: Str) -> TestClient {
+  as_user(name).with_login(enter(path, name, "{name} has a password"))
+}
 
-pub fn log_in(name: Str) -> TestClient { enter("/login", name) }
+pub fn sign_up(name: Str) -> TestClient { signed_in("/join", name) }
+
+pub fn log_in(name: Str) -> TestClient { signed_in("/login", name) }
 
 pub fn put_roles(by: TestClient, name: Str, scout: Bool = false, buyer: Bool = false) -> Reply {
   by.put("/people/{name}/roles", "\{\"scout\":{scout},\"buyer\":{buyer}}")
