@@ -19,6 +19,7 @@ The spec and the tickets leave these open. Each has the answer that the program 
 11. Only a scout changes a post's standing, and its facts never change.
 12. Rounding never costs me a suggestion, or changes their order.
 13. A limit that a suggestion doesn't name stays exactly as I had it.
+14. Once a new admin is added, no earlier admin can give or take a role.
 
 ## Other rules
 - An admin says who is a scout or a buyer. One server is one homebuilder.

@@ -1,9 +1,9 @@
-// Signing up, logging in, and the roles that an admin gives out.
+// Signing up, logging in, who is admin, and the roles that an admin gives out.
 import error
 import server/http { Anyone, NoLimit, Request, Response, SignedIn, Staff }
 import server/members
 import server/verbs { Verbs }
-import ./state { database, Roles }
+import ./state { admin_role, database, Roles }
 
 pub fn add_routes(edit router: http.Router<Text>) {
   router.write("POST /logout", log_out)
@@ -16,6 +16,24 @@ pub fn add_routes(edit router: http.Router<Text>) {
     group.write("POST /join", join)
     group.write("POST /login", log_in)
   })
+}
+
+// Adds ADMIN_NAME as the only admin, unless it's unset or already has an account. The earlier
+// admins step down in the same change, so that a crash can't leave two.
+pub fn replace_admin_from_env() {
+  members.add_admin_from_env_with(
+    "ADMIN_NAME",
+    "ADMIN_PASSWORD",
+    database,
+    admin_role,
+    (draft, admin) => {
+      for member in draft.tx.members.list().items {
+        if member.id != admin.id and member.role >= admin_role {
+          members.set_role(edit draft.tx, member.id, 0, members.allowed_by_app(), database)
+        }
+      }
+    },
+  )
 }
 
 // server/members limits the rate of these two itself.
