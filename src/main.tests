@@ -27,6 +27,18 @@ test "only an admin sets roles, and only for someone who has joined" {
   })
 }
 
+test "someone who joins under an email address can be given a role, and lose it" {
+  (name, at_sign) = (each("bo@example.com", "bo@hq"), each("@", "%40"))
+  with_server(() => {
+    bo = sign_up(name)
+    set_roles(name.replace("@", at_sign), buyer: true)
+    expect bo.get("/searches").status() == 200
+    set_roles(name.replace("@", at_sign))
+    expect bo.get("/searches").status() == 403
+    expect put_roles(log_in("admin"), "nobody{at_sign}example.com", buyer: true).status() == 404
+  })
+}
+
 fn start_with_admin(name: Str) {
   start(["ADMIN_NAME={name}", "ADMIN_PASSWORD={name} has a password"])
 }
