@@ -1,5 +1,6 @@
 // These tests run the real server on a simulated network, disk and clock.
 import json
+import random
 import tasks
 import server/access_test { Customer }
 import server/request_search
@@ -36,6 +37,30 @@ test "someone who joins under an email address can be given a role, and lose it"
     set_roles(name.replace("@", at_sign))
     expect bo.get("/searches").status() == 403
     expect put_roles(log_in("admin"), "nobody{at_sign}example.com", buyer: true).status() == 404
+  })
+}
+
+// Parts of a name that might mean something to a URL, or to the library that keeps accounts.
+const name_parts: List<Text> = [
+  "bo", "BO", "@", "@example.com", ".", "/", "\\", "%", "%40", "?", "#", ";", "+", " ", "'", "é",
+  "İ",
+]
+
+test "anyone who can join can be given a role" (seed: u64) {
+  var rng = random.new(seed)
+  names = List.filled_by(8, _ => {
+    List.filled_by(1 + rng.below(4), _ => name_parts[rng.below(name_parts.size)]).join("")
+  })
+
+  with_server(() => {
+    for name in names {
+      reply = enter("/join", name, "a long password")
+      if reply.status() is 400 | 409 { continue }
+      member = as_user(reply.text_at("id")).with_login(reply)
+      expect member.get("/searches").status() == 403
+      set_roles(name.percent_encode(), buyer: true)
+      expect member.get("/searches").status() == 200
+    }
   })
 }
 
