@@ -20,6 +20,7 @@ The spec and the tickets leave these open. Each has the answer that the program 
 12. Rounding never costs me a suggestion, or changes their order.
 13. A limit that a suggestion doesn't name stays exactly as I had it.
 14. Once a new admin is added, no earlier admin can give or take a role.
+15. Anyone who can join can be given a role.
 
 ## Other rules
 - An admin says who is a scout or a buyer. One server is one homebuilder.

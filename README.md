@@ -33,6 +33,8 @@ api $ann POST $search/suggestions/$(api $ann GET $search/suggestions | first id)
 
 ## Accounts
 
+**Admins:** a name doesn't prove who joined, even if it's an email address. Anyone can join under any name that's free, and no address is checked. So before you give a role, ask the person whether that account is theirs.
+
 **To replace the admin,** restart the server with an `ADMIN_NAME` that has never had an account, in any capitals, and an `ADMIN_PASSWORD` for it. That account becomes the only admin. Every earlier admin becomes an ordinary member, even in a session that's already open. They keep any scout's or buyer's role, and so does everyone whom they gave one, until the new admin takes it away.
 
 Starting with any other name, or none, changes nobody's access or password. So check that the new admin can log in. If their name is taken or their password is refused, the server logs a warning and goes on with the admins that it had. Data from an older version may have several, until a new one is added.
@@ -121,7 +123,7 @@ Nobody else can see a buyer's searches, inbox or marks, but that's mostly only t
 - Only checked, and not proved: the quotas, that a marked post was shown to its buyer, and that a post shown as a near miss doesn't match.
 
 **Only tested**
-- That a new admin replaces every earlier one, even through a crash, and that no other start changes who is admin, or a password.
+- That a new admin replaces every earlier one, even through a crash, and that no other start changes who is admin, or a password. That anyone who can join can be given a role.
 - What each condition means, and which parcel numbers are the same.
 - That each handler passes on the right caller and inputs, listing the inbox, and writing each reply.
 - That setting a standing saves the one that was asked for, and is refused for a replaced post. The `standing`, `latest`, `set_by` and `set_at` in replies, and narrowing a list to one standing.

@@ -51,7 +51,8 @@ fn log_out(caller: SignedIn<Text>, request: Request) -> Response {
 
 fn set_roles(admin: Staff<Text>, request: Request, name: Str, roles: Roles) -> Response {
   database.write(request, admin, (state, tx) => {
-    member = error.found(tx.members.by_name(name))
+    // No address is ever confirmed here, so `by_name` would miss anyone who joined under one.
+    member = error.found(tx.members.any_by_name(name))
     state.roles.put(member.id, roles)
 
     // Otherwise a repeated request could show them what they may no longer see.
