@@ -930,6 +930,45 @@ test "a figure stays exact if the round one would loosen its limit by more than 
   })
 }
 
+test "a search that's only too quiet isn't told to give up its matches" {
+  multifamily = each(101, 1)
+  with_server(() => {
+    (sam, ann) = (hire_scout("sam"), hire_buyer("ann"))
+    search = save_search(ann, `[{"requires":{"zoning":["residential","multifamily"]}}]`)
+    for i in 0..3 { mark(ann, post(sam, Lot { parcel: "R{i}" }), "useful") }
+    for i in 0..multifamily {
+      id = post(sam, Lot { parcel: "M{i}", zoning: "multifamily" })
+      if i == 0 { mark(ann, id, "not_useful") }
+    }
+
+    draw_and_mark(sam, ann, search, Lot { parcel: "mixed", zoning: "mixed_use" }, "useful")
+    advice = expect_offers(ann, search, [`{"zoning":["residential","multifamily","mixed_use"]}`])
+    expect advice.json_at("health.too_quiet") == "true"
+    expect advice.json_at("health.too_noisy") == "false"
+    expect parcels(advice, "suggestions.0.gained") == "mixed"
+    expect parcels(advice, "suggestions.0.lost") == ""
+  })
+}
+
+test "removing an unwanted post earns nothing until the search is too noisy" {
+  with_server(() => {
+    (sam, ann) = (hire_scout("sam"), hire_buyer("ann"))
+    search = save_search(ann, up_to_500k)
+    for i in 0..3 {
+      mark(ann, post(sam, Lot { parcel: "{i}", price: 400_000 }), "useful")
+    }
+
+    mark(ann, post(sam, Lot { parcel: "A", price: 300_000 }), "not_useful")
+    draw_and_mark(sam, ann, search, Lot { parcel: "B", price: 510_000 }, "not_useful")
+    draw_and_mark(sam, ann, search, Lot { parcel: "C", price: 520_000 }, "useful")
+    expect_offers(ann, search, [])
+
+    mark(ann, post(sam, Lot { parcel: "D", price: 300_000 }), "not_useful")
+    advice = expect_offers(ann, search, [`{"max_price":500000} {"min_price":310000}`])
+    expect advice.json_at("health.too_noisy") == "true"
+  })
+}
+
 test "a list of one standing comes in full pages, after a restart" {
   with_server(() => {
     (sam, ann) = (hire_scout("sam"), hire_buyer("ann"))
