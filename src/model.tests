@@ -388,6 +388,12 @@ fn Buyer.check_offer(self, market: Market, before: Search, offer: Offer, edit rn
   expect is_reordered(offer.changes.filter_map(change => change.from), dropped)
   expect is_reordered(offer.changes.filter_map(change => change.to), added)
 
+  // Rounding may add to the margin that an offer was chosen for, but never takes from it.
+  is_noisy = @health(market, before).too_noisy
+  expect offer.gained.count(item => @wants(market, before, item.id))
+      + offer.lost.count(item => is_noisy and item.mark == "not_useful")
+    > offer.gained.count(item => item.mark == "not_useful")
+
   @check_figures(market, before, offer)
   expect not offer.lost.any(item => @likes_parcel(market, item.id))
   expect offer.gained.all(item => before.distance(market.lots[item.id]) is not none)

@@ -137,8 +137,36 @@ fn every_revision(search: [Condition]) -> List<List<Condition>> {
     + search.map(condition => revised(search, condition.requires.subject(), none))
 }
 
-fn mistakes(search: [Condition], past: [PastPost]) -> Int {
-  past.count(post => post.mark == if matches(search, post.facts) { :not_useful } else { :useful })
+// How a change ranks, by the words of NOTES.md. The lowest is the best.
+data PlainRank {
+  minus_margin: Int = 0,
+  others_lost: Int = 0,
+  changes: Int = 0,
+  others_gained: Int = 0,
+}
+
+PlainRank is Ordered
+
+// A change that isn't to be suggested ranks as no change does.
+fn plain_rank(before: [Condition], after: [Condition], past: [PastPost]) -> PlainRank {
+  shown = preview.preview(before, after, past) else return PlainRank {}
+  wanted = shown.gained.count(post => post.is_wanted_by(before))
+  is_noisy = health.assess(before, past).too_noisy
+  noise = shown.lost.count(post => is_noisy and post.mark == :not_useful)
+  margin = wanted + noise - shown.gained.count(post => post.mark == :not_useful)
+  if margin <= 0 or not past.any(post => matches(after, post.facts)) { return PlainRank {} }
+
+  PlainRank {
+    minus_margin: -margin,
+    others_lost: shown.lost.size - noise,
+    changes: shown.changes.size,
+    others_gained: shown.gained.size - wanted,
+  }
+}
+
+// The same without the other posts gained, which no limit is tightened to keep out.
+fn cost(before: [Condition], after: [Condition], past: [PastPost]) -> PlainRank {
+  PlainRank { ..plain_rank(before, after, past), others_gained: 0 }
 }
 
 fn random_post(edit rng: random.Rng, id: Str) -> PastPost {
@@ -153,25 +181,18 @@ fn random_post(edit rng: random.Rng, id: Str) -> PastPost {
   posted(id, facts, marks[rng.below(4)])
 }
 
-test "the best suggestion mends as many mistakes as the best of all small changes" (seed: u64) {
+test "the best suggestion does as well as the best of all small changes" (seed: u64) {
   search = [wish(:min_acres(2)), must(:max_price(3)), wish(:zoning([:residential]))]
   var rng = random.new(seed)
-  var past: List<PastPost> = [posted("liked", lot(acres: 3, price: 2, utilities: [:gas]), :useful)]
+
+  // With more of these, the search is less often noisy.
+  liked = posted("liked", lot(acres: 3, price: 2, utilities: [:gas]), :useful)
+  var past = List.filled(1 + rng.below(8), liked)
   for i in 0..12 { past.push(random_post(edit rng, "{i}")) }
 
-  is_noisy = health.assess(search, past).too_noisy
-  useful = past.filter(post => post.mark == :useful)
-  var fewest = mistakes(search, past)
-  for after in every_revision(search).flat_map(halfway => every_revision(halfway)) {
-    drops = useful.any(post => matches(search, post.facts) and not matches(after, post.facts))
-    admits = useful.any(post => matches(after, post.facts) and not matches(search, post.facts))
-    if keeps_essentials(search, after) and not drops and (admits or is_noisy) {
-      fewest = min(fewest, mistakes(after, past))
-    }
-  }
-
+  all = every_revision(search).flat_map(halfway => every_revision(halfway))
   best = proposed(search, past).first() else copy search[..]
-  expect mistakes(best, past) == fewest
+  expect cost(search, best, past) == all.map(after => cost(search, after, past)).min()
 }
 
 // A lot that's this close to 2.00 acres and $300.
@@ -192,12 +213,6 @@ fn dry_crowd(edit rng: random.Rng) -> List<PastPost> {
   }
 
   crowd
-}
-
-// The mistakes that are left, and then the unmarked posts that are lost. Lower is better.
-fn cost(before: [Condition], after: [Condition], past: [PastPost]) -> (Int, Int) {
-  lost = past.filter(post => matches(before, post.facts) and not matches(after, post.facts))
-  (mistakes(after, past), lost.count(post => post.mark is none))
 }
 
 test "useful posts that are too far off change no search's health or suggestions" (seed: u64) {
@@ -238,4 +253,23 @@ test "marks on posts that a change can't reach never make the best suggestion wo
   best_alone = proposed(search, near).first() else copy search[..]
   best = proposed(search, crowded).first() else copy search[..]
   expect cost(search, best, crowded) <= cost(search, best_alone, crowded)
+}
+
+test "unless a search is noisy, marking its matches not useful changes no suggestion" (seed: u64) {
+  search = [wish(:min_acres(2)), wish(:max_price(400))]
+  var rng = random.new(seed)
+  marks: List<Mark?> = [none, :useful, :not_useful]
+  drawn = List.filled_by(300, i => posted("{i}", lot_within(edit rng, 100), marks[rng.below(3)]))
+  marked = List.filled(200, posted("liked", lot(acres: 2, price: 200), :useful))
+    + drawn.filter(post => post.mark != :useful or not matches(search, post.facts))
+  unmarked = marked.map(post => {
+    if post.is_unwanted() and matches(search, post.facts) {
+      PastPost { ..post, mark: none }
+    } else {
+      post
+    }
+  })
+
+  expect not health.assess(search, marked).too_noisy
+  expect proposed(search, marked) == proposed(search, unmarked)
 }
