@@ -130,7 +130,7 @@ Nobody else can see a buyer's searches, inbox or marks, but that's mostly only t
 - That standing makes no difference to health, or to which suggestions are offered.
 - That a search changes only when its buyer accepts a suggestion, and that a suggestion which is still on offer can be accepted.
 - Delivery, acceptance and changes of standing through races, crashes and disk faults.
-- That helpful suggestions are found at all, and are ranked by their exact figures. The best one is compared with brute force on small cases. Marks on posts that another condition keeps out don't make it worse, and useful posts that are too far off make no difference.
+- That helpful suggestions are found at all, and are ranked by their exact figures. The best one is compared with brute force on small cases. Removing unwanted posts earns nothing unless the search is too noisy. Marks on posts that another condition keeps out don't make it worse, and useful posts that are too far off make no difference.
 - A search's health, which posts it wants, and which near misses are picked each week, including that a parcel takes just one of a search's places.
 - That no reply gives anyone else what a buyer searches for, sees or marks. NOTES.md says what ids, and the time that a reply takes, can show.
 

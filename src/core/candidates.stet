@@ -13,18 +13,21 @@ const max_steps = 32
 // The marked posts that a change to two conditions could affect.
 pub type Evidence {
   wanted: List<Facts> = [],    // They don't match, and could be admitted.
-  unwanted: List<Facts> = [],  // They match, or might once another condition is loosened.
+  unwanted: List<Facts> = [],  // They're noise, or might match once another condition is loosened.
   kept: List<Facts> = [],      // They match, and have to go on matching.
 }
 
-pub fn Evidence.new(conditions: [Condition], past: [PastPost]) -> Evidence {
+pub fn Evidence.new(conditions: [Condition], past: [PastPost], is_noisy: Bool) -> Evidence {
   useful = useful_parcels(past)
   var evidence = Evidence {}
   for post in past {
     misses = missed(conditions, post.facts)
     if misses.any(condition => condition.essential) { continue }
     if post.is_wanted_by(conditions) { evidence.wanted.push(post.facts) }
-    if post.is_unwanted() and misses.size <= 1 { evidence.unwanted.push(post.facts) }
+    if post.counts_against(conditions, is_noisy) and misses.size <= 1 {
+      evidence.unwanted.push(post.facts)
+    }
+
     if misses.is_empty() and useful.has(post.parcel) { evidence.kept.push(post.facts) }
   }
 

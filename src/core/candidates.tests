@@ -1,7 +1,7 @@
 import ./samples { lot, must, posted, wish }
 
 fn tried(search: [Condition], subject: Subject, past: [PastPost]) -> List<Requirement?> {
-  Evidence(search, past).candidates(search, subject)
+  Evidence(search, past, is_noisy: true).candidates(search, subject)
 }
 
 test "a limit moves just far enough, never past a useful post, and only inward if it's essential" {

@@ -1,6 +1,6 @@
 // What a buyer has made of the past posts.
 import json { Json }
-import ./conditions { Condition }
+import ./conditions { Condition, matches }
 import ./land { Facts }
 import ./nearness { distance }
 
@@ -25,6 +25,12 @@ pub fn PastPost.is_wanted_by(self, conditions: [Condition]) -> Bool {
 }
 
 pub fn PastPost.is_unwanted(self) -> Bool { @mark == :not_useful }
+
+// Whether a change to a search is the better for leaving this post out. A few unwanted matches are
+// to be expected, so those count only if the search is too noisy.
+pub fn PastPost.counts_against(self, conditions: [Condition], is_noisy: Bool) -> Bool {
+  @is_unwanted() and (is_noisy or not matches(conditions, @facts))
+}
 
 // Returns the parcels that no suggestion may drop, which have a useful mark on any of their posts.
 pub fn useful_parcels(past: [PastPost]) -> Set<Text> {

@@ -31,8 +31,9 @@ pub fn suggestions(conditions: [Condition], past: [PastPost]) -> List<Preview> {
 // Returns the conditions after each of the best changes, with exact figures. The best comes first,
 // and each is on a different subject or pair of subjects.
 fn best_changes(conditions: [Condition], past: [PastPost]) -> List<List<Condition>> {
-  judge = Judge(conditions, past)
-  evidence = Evidence(conditions, past)
+  is_noisy = health.assess(conditions, past).too_noisy
+  judge = Judge(conditions, past, is_noisy)
+  evidence = Evidence(conditions, past, is_noisy)
   var sieve = Sieve { past }
   singles = subjects.map(subject => {
     judge.best_single(Room(conditions, [subject], evidence, edit sieve))
@@ -101,7 +102,7 @@ fn Room.new(
 }
 
 // The lowest rank is the best, and earlier fields count first. A mistake is a wanted post that
-// doesn't match, or an unwanted one that does.
+// doesn't match, or one that does and counts against the search.
 data Rank { added_mistakes: Int, others_lost: Int, changes: Int, others_gained: Int }
 Rank is Ordered
 
@@ -113,19 +114,17 @@ fn Rank.beats(self, best: Trial?) -> Bool {
 
 type Judge {
   before: List<Condition>,
-  is_noisy: Bool,
   matching: BitSet,
   protected: BitSet,  // These match, and are of a useful parcel.
   wanted_outside: BitSet,
   unwanted_outside: BitSet,
-  unwanted_inside: BitSet,
+  noise: BitSet,  // These match, and count against the search.
 }
 
-fn Judge.new(before: [Condition], past: [PastPost]) -> Judge {
+fn Judge.new(before: [Condition], past: [PastPost], is_noisy: Bool) -> Judge {
   useful = useful_parcels(past)
   Judge {
     before,
-    is_noisy: health.assess(before, past).too_noisy,
     matching: posts_where(past, post => matches(before, post.facts)),
     protected: posts_where(past, post => useful.has(post.parcel) and matches(before, post.facts)),
     wanted_outside: posts_where(past, post => post.is_wanted_by(before)),
@@ -133,7 +132,10 @@ fn Judge.new(before: [Condition], past: [PastPost]) -> Judge {
       past,
       post => post.is_unwanted() and not matches(before, post.facts),
     ),
-    unwanted_inside: posts_where(past, post => post.is_unwanted() and matches(before, post.facts)),
+    noise: posts_where(
+      past,
+      post => post.counts_against(before, is_noisy) and matches(before, post.facts),
+    ),
   }
 }
 
@@ -184,14 +186,14 @@ fn Judge.rank(self, posts: BitSet, changes: Int) -> Rank? {
 
   wanted_gained = posts.count_shared(@wanted_outside)
   unwanted_gained = posts.count_shared(@unwanted_outside)
-  unwanted_lost = @unwanted_inside.count() - posts.count_shared(@unwanted_inside)
-  added_mistakes = unwanted_gained - wanted_gained - unwanted_lost
-  if added_mistakes >= 0 or (wanted_gained == 0 and not @is_noisy) { return none }
+  noise_lost = @noise.count() - posts.count_shared(@noise)
+  added_mistakes = unwanted_gained - wanted_gained - noise_lost
+  if added_mistakes >= 0 { return none }
 
   kept = posts.count_shared(@matching)
   Rank {
     added_mistakes,
-    others_lost: @matching.count() - kept - unwanted_lost,
+    others_lost: @matching.count() - kept - noise_lost,
     changes,
     others_gained: posts.count() - kept - wanted_gained,
   }

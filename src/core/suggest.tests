@@ -260,7 +260,7 @@ test "unless a search is noisy, marking its matches not useful changes no sugges
   var rng = random.new(seed)
   marks: List<Mark?> = [none, :useful, :not_useful]
   drawn = List.filled_by(300, i => posted("{i}", lot_within(edit rng, 100), marks[rng.below(3)]))
-  marked = List.filled(200, posted("liked", lot(acres: 2, price: 200), :useful))
+  marked = List.filled(3 * drawn.size, posted("liked", lot(acres: 2, price: 200), :useful))
     + drawn.filter(post => post.mark != :useful or not matches(search, post.facts))
   unmarked = marked.map(post => {
     if post.is_unwanted() and matches(search, post.facts) {
