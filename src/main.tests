@@ -507,17 +507,20 @@ fn expect_one_offer(buyer: TestClient, search: Str, limit: Str, gaining: Str) {
   expect parcels(advice, "suggestions.0.gained") == gaining
 }
 
-// Has a buyer mark these lots useful, and then delete the search that delivered them.
-fn like_and_forget(scout: TestClient, buyer: TestClient, lots: [Lot]) {
+// Has a buyer mark these lots, and then delete the search that delivered them.
+fn mark_and_forget(scout: TestClient, buyer: TestClient, verdict: Str, lots: [Lot]) {
   search = save_search(buyer, "[]")
-  for lot in lots { mark(buyer, post(scout, lot), "useful") }
+  for lot in lots { mark(buyer, post(scout, lot), verdict) }
   expect buyer.delete(search).status() == 204
 }
 
 test "a maximum rises by up to half of its present value" {
   with_server(() => {
     (sam, ann) = (hire_scout("sam"), hire_buyer("ann"))
-    like_and_forget(sam, ann, [Lot { parcel: "A", acres: 3.0 }, Lot { parcel: "B", acres: 3.01 }])
+    mark_and_forget(sam, ann, "useful", [
+      Lot { parcel: "A", acres: 3.0 },
+      Lot { parcel: "B", acres: 3.01 },
+    ])
     search = save_search(ann, `[{"requires":{"max_acres":2}}]`)
     expect_one_offer(ann, search, `{"max_acres":3.00}`, gaining: "A")
     expect ann.post(best_offer(ann, search), "").status() == 200
@@ -528,7 +531,11 @@ test "a maximum rises by up to half of its present value" {
 test "a minimum falls by up to half of its present value" {
   with_server(() => {
     (sam, ann) = (hire_scout("sam"), hire_buyer("ann"))
-    like_and_forget(sam, ann, [50.0, 49.99, 1.0].map(acres => Lot { parcel: "{acres}", acres }))
+    mark_and_forget(sam, ann, "useful", [50.0, 49.99, 1.0].map(acres => Lot {
+      parcel: "{acres}",
+      acres,
+    }))
+
     search = save_search(ann, `[{"requires":{"min_acres":100}}]`)
     expect_one_offer(ann, search, `{"min_acres":50.00}`, gaining: "50")
   })
@@ -966,6 +973,38 @@ test "removing an unwanted post earns nothing until the search is too noisy" {
     mark(ann, post(sam, Lot { parcel: "D", price: 300_000 }), "not_useful")
     advice = expect_offers(ann, search, [`{"max_price":500000} {"min_price":310000}`])
     expect advice.json_at("health.too_noisy") == "true"
+  })
+}
+
+// A lot at each of these prices, in thousands. Their parcel numbers begin with that of `like`.
+fn priced(like: Lot, thousands: [Int]) -> List<Lot> {
+  var lots = List<Lot>()
+  for i, price in thousands {
+    lots.push(Lot { ..like, parcel: "{like.parcel}{i}", price: 1_000 * price })
+  }
+
+  lots
+}
+
+test "the one helpful price is found among many, and no utility is dropped for nothing" {
+  has_dry_posts = each(true, false)
+  with_server(() => {
+    (sam, ann) = (hire_scout("sam"), hire_buyer("ann"))
+    both = List.filled_by(31, i => 501 + i)
+    mark_and_forget(sam, ann, "useful", priced(Lot { parcel: "A" }, both + [532, 533]))
+    mark_and_forget(sam, ann, "not_useful", priced(Lot { parcel: "B" }, both + [533, 533]))
+    if has_dry_posts {
+      mark_and_forget(sam, ann, "useful", priced(Lot { parcel: "C", utilities: [] }, [540]))
+      mark_and_forget(sam, ann, "not_useful", priced(Lot { parcel: "D", utilities: [] }, [
+        540, 540,
+      ]))
+    }
+
+    search =
+      save_search(ann, `[{"requires":{"max_price":500000}},{"requires":{"utility":"water"}}]`)
+    advice = expect_offers(ann, search, [`{"max_price":532000} {"utility":"water"}`])
+    expect advice.int_at("suggestions.0.gained.size") == 63
+    expect advice.int_at("suggestions.0.lost.size") == 0
   })
 }
 
