@@ -1,6 +1,7 @@
 import random
+import ./changes { condition_on }
 import ./history { Mark }
-import ./land { Facts, Hundredths }
+import ./land { Facts, Hundredths, Utility }
 import ./samples { ids, lot, must, posted, wish }
 
 fn proposed(search: [Condition], past: [PastPost]) -> List<List<Condition>> {
@@ -272,4 +273,63 @@ test "unless a search is noisy, marking its matches not useful changes no sugges
 
   expect not health.assess(search, marked).too_noisy
   expect proposed(search, marked) == proposed(search, unmarked)
+}
+
+// Posts at far more prices than a change to two conditions tries. Some crowds differ only in price,
+// so that changes to two conditions don't take all five places. In some, no match is useful, so a
+// limit can be tightened until it all but matches nothing.
+fn marked_crowd(edit rng: random.Rng, search: [Condition]) -> List<PastPost> {
+  (is_varied, likes_matches) = (rng.below(2) == 0, rng.below(2) == 0)
+  marks: List<Mark?> = [none, :useful, :useful, :not_useful, :not_useful]
+  List.filled_by(300, i => {
+    varied = Facts {
+      ..lot_within(edit rng, 100),
+      zoning: if rng.below(4) == 0 { :industrial } else { :residential },
+      utilities: Utility.all.filter(_ => rng.below(4) > 0),
+    }
+
+    facts = if is_varied { varied } else { lot(price: varied.price) }
+    mark = marks[rng.below(5)]
+    posted(
+      "{i}",
+      facts,
+      if likes_matches or not matches(search, facts) { mark } else { :not_useful },
+    )
+  })
+}
+
+// Every setting of one condition that could matter to a marked crowd.
+fn every_setting(subject: Subject) -> List<Requirement?> {
+  match subject {
+    :min_acres => List.filled_by(201, i => :min_acres(Hundredths.units(100 + i)))
+    :max_acres => List.filled_by(201, i => :max_acres(Hundredths.units(100 + i)))
+    :min_price => List.filled_by(201, i => :min_price(200 + i))
+    :max_price => List.filled_by(201, i => :max_price(200 + i))
+    :zoning => [:zoning([:residential]), :zoning([:industrial])]
+    :utility(utility) => [:utility(utility), none]
+  }
+}
+
+test "among many marks, the best change to each condition is found, and a pair has to beat it" {
+  search = [wish(:min_acres(2)), wish(:max_price(300)), wish(:utility(:water))]
+  var rng = random.new(u64(each(0..40)))
+  past = marked_crowd(edit rng, search)
+  chosen = best_changes(search, past)
+  ranks = chosen.map(after => plain_rank(search, after, past))
+  expect ranks.is_sorted()
+
+  // A change that's left out can be no better than this.
+  last_place = ranks.get(max_suggestions - 1) else PlainRank {}
+  for subject in subjects {
+    alone = every_setting(subject).map(to => plain_rank(search, revised(search, subject, to), past))
+    best = alone.min() else panic("each subject has settings")
+    var is_offered = false
+    for at, after in chosen {
+      if condition_on(after, subject) == condition_on(search, subject) { continue }
+      expect if ranks[at].changes == 1 { ranks[at] == best } else { ranks[at] < best }
+      if ranks[at].changes == 1 { is_offered = true }
+    }
+
+    expect is_offered or last_place <= best
+  }
 }
