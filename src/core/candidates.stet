@@ -7,7 +7,8 @@ import ./history { PastPost, useful_parcels }
 import ./land { Acres, Dollars, Facts, Hundredths, Utility, Zoning }
 import ./nearness { missed }
 
-// Every pair of candidates is tried, so this bounds the work however many posts are marked.
+// For a change to two conditions, every pair of candidates is tried, so this bounds the work
+// however many posts are marked.
 const max_steps = 32
 
 // The marked posts that a change to two conditions could affect.
@@ -45,14 +46,15 @@ pub fn Evidence.meeting(self, untouched: [Condition]) -> Evidence {
 }
 
 // Returns what the search might require on a subject instead, where none drops its condition. A
-// smaller step comes before a larger one in the same direction.
+// smaller step comes before a larger one in the same direction. A limit gets only a spread of its
+// steps, which won't do for finding the best change to it alone.
 pub fn Evidence.candidates(self, conditions: [Condition], subject: Subject) -> List<Requirement?> {
   current = condition_on(conditions, subject)?.requires
   match subject {
-    :min_acres => @moved_limits(:min_acres, current)
-    :max_acres => @moved_limits(:max_acres, current)
-    :min_price => @moved_limits(:min_price, current)
-    :max_price => @moved_limits(:max_price, current)
+    :min_acres => @some_steps(:min_acres, current)
+    :max_acres => @some_steps(:max_acres, current)
+    :min_price => @some_steps(:min_price, current)
+    :max_price => @some_steps(:max_price, current)
     :zoning => @other_zonings(current)
     :utility(utility) => if current is none { [:utility(utility)] } else { [none] }
   }
@@ -61,9 +63,14 @@ pub fn Evidence.candidates(self, conditions: [Condition], subject: Subject) -> L
 fn passes(current: Requirement?, facts: Facts) -> Bool { current?.is_met_by(facts) else true }
 
 // A minimum is treated as a maximum on the negated amount, so that lower is always stricter.
-type Limit = min_acres | max_acres | min_price | max_price
+pub table Limit | subject: Subject {
+  min_acres     | :min_acres
+  max_acres     | :max_acres
+  min_price     | :min_price
+  max_price     | :max_price
+}
 
-fn Limit.level(self, facts: Facts) -> Int {
+pub fn Limit.level(self, facts: Facts) -> Int {
   match self {
     :min_acres => -facts.acres.units
     :max_acres => facts.acres.units
@@ -82,7 +89,10 @@ fn Limit.at(self, level: Int) -> Requirement? {
   }
 }
 
-fn Evidence.moved_limits(self, limit: Limit, current: Requirement?) -> List<Requirement?> {
+// The levels that a limit might move to in each direction, lowest first.
+data Steps { looser: List<Int>, tighter: List<Int> }
+
+fn Evidence.steps(self, limit: Limit, current: Requirement?) -> Steps {
   looser = @wanted.filter(facts => not passes(current, facts)).map(facts => limit.level(facts))
   strictest = @kept.map(facts => limit.level(facts)).max() else Int.min_value()
   tighter = @unwanted
@@ -90,6 +100,23 @@ fn Evidence.moved_limits(self, limit: Limit, current: Requirement?) -> List<Requ
     .map(facts => limit.level(facts) - 1)
     .filter(level => level >= strictest)
 
+  Steps { looser: in_order(looser), tighter: in_order(tighter) }
+}
+
+fn in_order(levels: [Int]) -> List<Int> {
+  var sorted = levels.sorted()
+  sorted.dedup()
+  sorted
+}
+
+// Returns all that a limit might be moved to, from the loosest to the strictest.
+pub fn Evidence.every_step(self, conditions: [Condition], limit: Limit) -> List<Requirement> {
+  Steps { looser, tighter } = @steps(limit, condition_on(conditions, limit.subject)?.requires)
+  (tighter + looser).reversed().filter_map(level => limit.at(level))
+}
+
+fn Evidence.some_steps(self, limit: Limit, current: Requirement?) -> List<Requirement?> {
+  Steps { looser, tighter } = @steps(limit, current)
   var moved = List<Requirement?>()
   for level in spread(looser) + spread(tighter).reversed() {
     if limit.at(level) is some(requirement) { moved.push(requirement) }
@@ -98,12 +125,10 @@ fn Evidence.moved_limits(self, limit: Limit, current: Requirement?) -> List<Requ
   moved
 }
 
-// Sorts the levels, and thins them evenly if there are too many, keeping the lowest and highest.
+// Thins the levels evenly if there are too many, keeping the first and the last.
 fn spread(levels: [Int]) -> List<Int> {
-  var sorted = levels.sorted()
-  sorted.dedup()
-  if sorted.size <= max_steps { return sorted }
-  List.filled_by(max_steps, step => sorted[step * (sorted.size - 1) / (max_steps - 1)])
+  if levels.size <= max_steps { return levels }
+  List.filled_by(max_steps, step => levels[step * (levels.size - 1) / (max_steps - 1)])
 }
 
 // Returns every way to add some of the wanted posts' zonings and remove some of the unwanted ones'.

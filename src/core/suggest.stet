@@ -1,7 +1,7 @@
 // Tries changes to one or two conditions against the past posts, and picks the best. Posts are
 // counted in bit sets, by their place in the list, since there can be tens of thousands of trials.
 import bitset { BitSet }
-import ./candidates { Evidence }
+import ./candidates { Evidence, Limit }
 import ./changes { keeps_essentials, revised, subjects }
 import ./conditions { Condition, flaw, matches, Requirement, Subject }
 import ./health
@@ -36,14 +36,14 @@ fn best_changes(conditions: [Condition], past: [PastPost]) -> List<List<Conditio
   evidence = Evidence(conditions, past, is_noisy)
   var sieve = Sieve { past }
   singles = subjects.map(subject => {
-    judge.best_single(Room(conditions, [subject], evidence, edit sieve))
+    judge.best_single(Room(conditions, [subject], evidence, past), edit sieve)
   })
 
   var trials = singles.filter_map(single => single)
   for i in 0..subjects.size {
     for j in i + 1..subjects.size {
-      room = Room(conditions, [subjects[i], subjects[j]], evidence, edit sieve)
-      pair = judge.best_pair(room) else continue
+      room = Room(conditions, [subjects[i], subjects[j]], evidence, past)
+      pair = judge.best_pair(room, edit sieve) else continue
 
       // A second change has to earn its place.
       if pair.rank.beats(singles[i]) and pair.rank.beats(singles[j]) { trials.push(pair) }
@@ -78,27 +78,32 @@ fn Sieve.setting(edit self, requires: Requirement?) -> Setting {
   Setting { requires, passing }
 }
 
-// How else a search might be set on one subject.
-type Dial { subject: Subject, others: List<Setting> }
-
-// What a change on some subjects has to work with. It has a dial for each, and `posts` are those
-// that meet the search's other conditions.
-type Room { dials: List<Dial>, posts: BitSet }
+// What a change on some subjects has to work with. `posts` are those that meet the search's other
+// conditions.
+type Room { changing: List<Subject>, evidence: Evidence, posts: BitSet }
 
 fn Room.new(
   conditions: [Condition],
   changing: [Subject],
   evidence: Evidence,
-  edit sieve: Sieve,
+  past: [PastPost],
 ) -> Room {
   untouched = conditions.filter(condition => not changing.has(condition.requires.subject()))
-  relevant = evidence.meeting(untouched)
-  dials = changing.map(subject => {
-    others = relevant.candidates(conditions, subject).map(requires => sieve.setting(requires))
+  Room {
+    changing,
+    evidence: evidence.meeting(untouched),
+    posts: posts_where(past, post => matches(untouched, post.facts)),
+  }
+}
+
+// How else a search might be set on one subject.
+type Dial { subject: Subject, others: List<Setting> }
+
+fn Room.dials(self, conditions: [Condition], edit sieve: Sieve) -> List<Dial> {
+  @changing.map(subject => {
+    others = @evidence.candidates(conditions, subject).map(requires => sieve.setting(requires))
     Dial { subject, others }
   })
-
-  Room { dials, posts: posts_where(sieve.past, post => matches(untouched, post.facts)) }
 }
 
 // The lowest rank is the best, and earlier fields count first. A mistake is a wanted post that
@@ -145,18 +150,42 @@ fn narrowed(posts: BitSet, setting: Setting) -> BitSet {
   left
 }
 
-fn Judge.best_single(self, room: Room) -> Trial? {
+fn Judge.best_single(self, room: Room, edit sieve: Sieve) -> Trial? {
+  if Limit.all.first_where(limit => limit.subject == room.changing[0]) is some(limit) {
+    return @best_step(room, limit, sieve.past)
+  }
+
   var best: Trial? = none
-  @try_each(edit best, room.dials[0], @before, room.posts, changes: 1)
+  @try_each(edit best, room.dials(@before, edit sieve)[0], @before, room.posts, changes: 1)
   best
 }
 
-fn Judge.best_pair(self, room: Room) -> Trial? {
-  first = room.dials[0]
+// Tries every step of a limit. There can be as many as there are posts, which is too many to sift
+// for, so it takes the posts out one by one as the limit tightens.
+fn Judge.best_step(self, room: Room, limit: Limit, past: [PastPost]) -> Trial? {
+  var posts = copy room.posts, by_level = room.posts.list()
+  by_level.sort_by_int(at => limit.level(past[at].facts))
+
+  var best: Trial? = none
+  for step in room.evidence.every_step(@before, limit) {
+    while by_level.last() is some(at) and not step.is_met_by(past[at].facts) {
+      posts.remove(at)
+      _ = by_level.pop()
+    }
+
+    @try_one(edit best, @before, limit.subject, step, posts, changes: 1)
+  }
+
+  best
+}
+
+fn Judge.best_pair(self, room: Room, edit sieve: Sieve) -> Trial? {
+  dials = room.dials(@before, edit sieve)
+  first = dials[0]
   var best: Trial? = none
   for setting in first.others {
     halfway = revised(@before, first.subject, setting.requires)
-    @try_each(edit best, room.dials[1], halfway, narrowed(room.posts, setting), changes: 2)
+    @try_each(edit best, dials[1], halfway, narrowed(room.posts, setting), changes: 2)
   }
 
   best
@@ -172,11 +201,24 @@ fn Judge.try_each(
   changes: Int,
 ) {
   for setting in dial.others {
-    rank = @rank(narrowed(posts, setting), changes) else continue
-    if not rank.beats(best) { continue }
-    after = revised(start, dial.subject, setting.requires)
-    if flaw(after) is none and keeps_essentials(@before, after) { best = Trial { after, rank } }
+    @try_one(edit best, start, dial.subject, setting.requires, narrowed(posts, setting), changes)
   }
+}
+
+// Tries one revision of `start`, after which just these posts match.
+fn Judge.try_one(
+  self,
+  edit best: Trial?,
+  start: [Condition],
+  subject: Subject,
+  to: Requirement?,
+  posts: BitSet,
+  changes: Int,
+) {
+  rank = @rank(posts, changes) else return
+  if not rank.beats(best) { return }
+  after = revised(start, subject, to)
+  if flaw(after) is none and keeps_essentials(@before, after) { best = Trial { after, rank } }
 }
 
 // Ranks a change after which just these posts match. Returns none if it isn't worth suggesting.
