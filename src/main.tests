@@ -1008,6 +1008,27 @@ test "the one helpful price is found among many, and no utility is dropped for n
   })
 }
 
+test "marking posts that are far out of reach doesn't hide a change to two conditions" {
+  far_count = each(0, 199)
+  with_server(() => {
+    (sam, ann) = (hire_scout("sam"), hire_buyer("ann"))
+    liked = [
+      Lot { parcel: "A", acres: 25.0, price: 300_000 },
+      Lot { parcel: "B", acres: 15.0, price: 600_500 },
+    ]
+    far = priced(Lot { parcel: "D", acres: 1.0 }, List.filled_by(far_count, i => 501 + i))
+    mark_and_forget(sam, ann, "useful", liked)
+    mark_and_forget(
+      sam,
+      ann,
+      "not_useful",
+      far + [Lot { parcel: "C", acres: 16.0, price: 600_600 }],
+    )
+    search = save_search(ann, `[{"requires":{"min_acres":20}},{"requires":{"max_price":2000000}}]`)
+    expect_offers(ann, search, [`{"min_acres":15.00} {"max_price":600599}`])
+  })
+}
+
 test "a list of one standing comes in full pages, after a restart" {
   with_server(() => {
     (sam, ann) = (hire_scout("sam"), hire_buyer("ann"))
