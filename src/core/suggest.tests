@@ -333,3 +333,62 @@ test "among many marks, the best change to each condition is found, and a pair h
     expect is_offered or last_place <= best
   }
 }
+
+// Whether the smallest change that admits a post is allowed, as the safety check has it.
+fn can_admit(search: [Condition], facts: Facts) -> Bool {
+  var after = copy search
+  for condition in search {
+    if condition.requires.is_met_by(facts) { continue }
+    to: Requirement? = match condition.requires {
+      :min_acres(_) => :min_acres(facts.acres)
+      :max_acres(_) => :max_acres(facts.acres)
+      :min_price(_) => :min_price(facts.price)
+      :max_price(_) => :max_price(facts.price)
+      :zoning(allowed) => :zoning(allowed + [facts.zoning])
+      :utility(_) => none
+    }
+
+    after = revised(after, condition.requires.subject(), to)
+  }
+
+  preview.preview(search, after, []) is not none
+}
+
+test "a not-useful mark on a post that no change could admit changes no suggestion" (seed: u64) {
+  var rng = random.new(seed)
+  needs: List<Requirement> = [
+    :min_acres(2.5),
+    :max_acres(2.5),
+    :min_price(300),
+    :max_price(300),
+    :utility(:water),
+  ]
+  search = needs
+    .filter(_ => rng.below(2) == 0)
+    .map(requires => Condition { requires, essential: rng.below(8) == 0 })
+
+  // Only posts that don't match are marked, so that one limit is often loosened and another
+  // tightened to keep out some of what that lets in.
+  near = List.filled_by(20, i => {
+    facts = lot_within(edit rng, 70)
+    posted("{i}", facts, if matches(search, facts) { none } else { rng.choice(Mark.all) })
+  })
+
+  far = List
+    .filled_by(300, _ => Facts {
+      ..lot_within(edit rng, 199),
+      utilities: Utility.all.filter(_ => rng.below(8) > 0),
+    })
+    .filter(facts => not matches(search, facts) and not can_admit(search, facts))
+
+  marked = near + far.map(facts => posted("far", facts, :not_useful))
+  unmarked = near + far.map(facts => posted("far", facts))
+  expect best_changes(search, marked) == best_changes(search, unmarked)
+  expect suggestions(search, marked) == suggestions(search, unmarked)
+}
+
+test "a not-useful mark still counts at the very edge of what a change could admit" {
+  past = [posted("a", lot(acres: 5), :useful), posted("b", lot(acres: 5, price: 600), :not_useful)]
+  expect best_changes([wish(:min_acres(10))], past)
+    == [[wish(:min_acres(5)), wish(:max_price(599))]]
+}
