@@ -46,6 +46,7 @@ The spec and the tickets leave these open. Each has the answer that the program 
 - A post is *wanted* by a search if it's marked useful, none of the buyer's searches matches it, and it's as close to that search as a near miss has to be, however the buyer first saw it. A useful mark on any post of a parcel protects all of that parcel's posts, wanted or not. A post is *unwanted* if it's marked not useful.
 - A search is too quiet if it matches under four posts of the last four weeks, or misses a post that it wants. It's too noisy if over a quarter of its marked matches are unwanted.
 - A change's *margin* is the wanted posts that it admits, less the unwanted ones that it admits. If the search is too noisy, each unwanted post that it removes adds one. For any other search that earns nothing, and ranks as losing any other post does. A suggestion needs a margin above zero, and some past post has to match afterward. So a search that's only too quiet gets no suggestion until a post that's near it is marked useful. If no post is near it, it gets no near misses either, and just stays `too_quiet`.
+- A not-useful mark makes no difference to a search's suggestions if its post doesn't match, and no allowed change could admit it. That's a post which fails an essential condition or more than two others, or misses a limit by more than half.
 - Suggestions are ranked by margin, then by losing fewer other posts, changing fewer conditions and gaining fewer other posts. The best change to each single condition is found, however many posts are marked.
 - A suggestion may add a condition, change the zonings or drop a utility. It may tighten an essential condition, which stays essential at its new value. Its *exact* figures move a limit just far enough to admit or shut out a marked post, and may loosen it by exactly half of its present value. Suggestions are chosen and ranked by those.
 - Each limit that a suggestion moves or adds then goes on, in the same direction, to the first *round* figure, which has at most two significant digits or is zero. An added maximum rounds down, and an added minimum up. The lists are those of the figures that are shown, and accepting saves those figures. No other limit is rounded.

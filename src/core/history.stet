@@ -27,9 +27,11 @@ pub fn PastPost.is_wanted_by(self, conditions: [Condition]) -> Bool {
 pub fn PastPost.is_unwanted(self) -> Bool { @mark == :not_useful }
 
 // Whether a change to a search is the better for leaving this post out. A few unwanted matches are
-// to be expected, so those count only if the search is too noisy.
+// to be expected, so those count only if the search is too noisy. Any other post counts only if a
+// change could admit it, which is when it's as close as a near miss.
 pub fn PastPost.counts_against(self, conditions: [Condition], is_noisy: Bool) -> Bool {
-  @is_unwanted() and (is_noisy or not matches(conditions, @facts))
+  if not @is_unwanted() { return false }
+  if matches(conditions, @facts) { is_noisy } else { distance(conditions, @facts) is not none }
 }
 
 // Returns the parcels that no suggestion may drop, which have a useful mark on any of their posts.
