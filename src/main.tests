@@ -617,6 +617,25 @@ test "a retried acceptance gets its first reply, even once the search is deleted
   })
 }
 
+test "a retried post gets its first reply until its scout loses a role" {
+  with_server(() => {
+    sam = hire_scout("sam")
+    (retrying, lot) = (sam.with_header("idempotency-key", "k"), json.encode(Lot { parcel: "A" }))
+    first = retrying.post("/posts", lot)
+    expect first.status() == 201
+    for buyer in [false, true] {
+      set_roles("sam", scout: true, buyer: buyer)
+      again = retrying.post("/posts", lot)
+      expect again.status() == 201 and again.body == first.body
+    }
+
+    set_roles("sam", buyer: true)
+    refusal = retrying.post("/posts", lot)
+    expect refusal.status() == 409 and refusal.text_at("error") == "already_done"
+    expect parcels(sam.get("/posts")) == "A"
+  })
+}
+
 test "a post is replaced by a later one of its parcel in its region, however that's spelled" {
   with_server(() => {
     (sam, ann) = (hire_scout("sam"), hire_buyer("ann"))
