@@ -4,7 +4,7 @@ import random
 import tasks
 import server/access_test { Customer }
 import server/request_search
-import server/scenarios { anonymous, as_user, day, kill, Reply, start, TestClient, wait }
+import server/scenarios { anonymous, as_user, Call, day, kill, Reply, start, TestClient, wait }
 import server/two_worlds
 import ./model
 import ./scene {
@@ -633,6 +633,68 @@ test "a retried post gets its first reply until its scout loses a role" {
     refusal = retrying.post("/posts", lot)
     expect refusal.status() == 409 and refusal.text_at("error") == "already_done"
     expect parcels(sam.get("/posts")) == "A"
+  })
+}
+
+test "a retry gets its first reply unless its caller has lost a role since" (seed: u64) {
+  with_server(() => {
+    (admin, sam, _) = (log_in("admin"), sign_up("sam"), sign_up("sue"))
+    var rng = random.new(seed), is_scout = false, is_buyer = false
+    var writes = List<(Call, Reply)>(), before_last_loss = 0
+    for _ in 0..12 {
+      name = if rng.below(4) == 0 { "sue" } else { "sam" }
+      (scout, buyer) = (rng.below(3) > 0, rng.below(3) > 0)
+      expect put_roles(admin, name, scout, buyer).status() == 200
+      if name == "sam" {
+        if scout < is_scout or buyer < is_buyer { before_last_loss = writes.size }
+        is_scout = scout
+        is_buyer = buyer
+      }
+
+      for (may, path, body) in [
+        (is_scout, "/posts", json.encode(Lot { parcel: "A" })),
+        (is_buyer, "/searches", search_body()),
+      ] {
+        if not may { continue }
+        call = sam.with_header("idempotency-key", "{writes.size}").new_request("POST", path, body)
+        writes.push((call, call.send()))
+      }
+
+      for at, (call, first) in writes {
+        again = call.send()
+        if at < before_last_loss {
+          expect again.status() == 409 and again.text_at("error") == "already_done"
+        } else {
+          expect again.status() == 201 and again.body == first.body
+        }
+      }
+    }
+  })
+}
+
+test "a retried join, login, logout or acceptance without the role gets what the README says" {
+  with_server(() => {
+    retrying = anonymous().with_header("idempotency-key", "k")
+    body = `{"name":"ann","password":"ann has a password"}`
+    expect retrying.post("/join", body).status() == 200
+    expect retrying.post("/join", body).text_at("error") == "taken"
+
+    logging_in = anonymous().with_header("idempotency-key", "l")
+    tokens = [0, 1].map(_ => logging_in.post("/login", body).text_at("token"))
+    expect tokens[0] != tokens[1]
+
+    leaving = log_in("ann").with_header("idempotency-key", "m")
+    expect [0, 1].map(_ => leaving.post("/logout", "").status()) == [204, 401]
+
+    set_roles("ann", buyer: true)
+    ann = log_in("ann")
+    offer = best_offer(ann, quiet_search(hire_scout("sam"), ann))
+    accepting = ann.with_header("idempotency-key", "n")
+    expect accepting.post(offer, "").status() == 200
+    set_roles("ann")
+    expect accepting.post(offer, "").text_at("error") == "not_a_buyer"
+    set_roles("ann", buyer: true)
+    expect accepting.post(offer, "").text_at("error") == "already_done"
   })
 }
 
