@@ -60,7 +60,17 @@ Starting with any other name, or none, changes nobody's access or password. So c
 | `POST /searches/:id/suggestions/:suggestion/accept` | buyer | Makes the change, and delivers the current, unseen posts that it gains. It's 409 `out_of_date` if that suggestion, with those lists, is no longer on offer |
 | `GET /healthz` | anyone | Whether the server is up |
 
-A list that has a `next` takes `?limit=` and `?from=`. Send an `idempotency-key` header to make a write safe to retry for a day.
+A list that has a `next` takes `?limit=` and `?from=`.
+
+Send an `idempotency-key` header to make a write safe to retry for a day. It's done only once, and a retry gets the first reply, with these exceptions:
+
+| A retry | Gets |
+|-|-|
+| By someone who has lost any role since the write, even if they have it back | 409 `already_done`. But an acceptance gets 403 while they aren't a buyer, and so does a replaced admin's setting of roles |
+| Of a write whose reply was over 1 MiB (1,048,576 bytes), such as an acceptance that delivers 30,000 posts. While the server's memory is half full, it's over 2,000 bytes | 409 `already_done` |
+| Of a join | 409 `taken`, so log in |
+| Of a logout | 401 |
+| Of a login | 200, with another token |
 
 A post's `standing` is `current`, `sold` or `withdrawn`, or `replaced` once its parcel has a later post in that region. Outside a suggestion's lists, a post also has `latest`, the id of its parcel's latest post, and `set_by` and `set_at`, which say who last changed its standing and when, or are null. The lists of posts, matches, the inbox and near misses take `?standing=` with one of the four values.
 
@@ -130,6 +140,7 @@ Nobody else can see a buyer's searches, inbox or marks, but that's mostly only t
 - That standing makes no difference to health, or to which suggestions are offered.
 - That a search changes only when its buyer accepts a suggestion, and that a suggestion which is still on offer can be accepted.
 - Delivery, acceptance and changes of standing through races, crashes and disk faults.
+- What a retried write gets, as its caller's roles change.
 - That helpful suggestions are found at all, and are ranked by their exact figures. The best one is compared with brute force on small cases. So is the best change to each condition among 300 posts, and that a change to two outranks those. Removing unwanted posts earns nothing unless the search is too noisy. Marks on posts that another condition keeps out don't make it worse, and marks of either kind on posts that are too far off make no difference.
 - A search's health, which posts it wants, and which near misses are picked each week, including that a parcel takes just one of a search's places.
 - That no reply gives anyone else what a buyer searches for, sees or marks. NOTES.md says what ids, and the time that a reply takes, can show.

@@ -53,10 +53,14 @@ fn set_roles(admin: Staff<Text>, request: Request, name: Str, roles: Roles) -> R
   database.write(request, admin, (state, tx) => {
     // No address is ever confirmed here, so `by_name` would miss anyone who joined under one.
     member = error.found(tx.members.any_by_name(name))
+    had = state.roles_of(member.id)
     state.roles.put(member.id, roles)
 
-    // Otherwise a repeated request could show them what they may no longer see.
-    tx.withhold_stored_responses(member.id)
+    // A repeated request mustn't show them what they may no longer see.
+    if (had.scout and not roles.scout) or (had.buyer and not roles.buyer) {
+      tx.withhold_stored_responses(member.id)
+    }
+
     http.json_of(200, roles)
   })
 }
