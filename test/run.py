@@ -30,8 +30,9 @@ def send_all(token, calls, status):
     headers = {"content-type": "application/json"}
     if token:
         headers["authorization"] = f"Bearer {token}"
-    for method, path, body in calls:
-        connection.request(method, path, body and json.dumps(body).encode(), headers)
+    for method, path, body, *key in calls:
+        keyed = {"idempotency-key": key[0]} if key else {}
+        connection.request(method, path, body and json.dumps(body).encode(), headers | keyed)
         response = connection.getresponse()
         reply = response.read()
         assert response.status == status, (method, path, response.status, reply[:300])
@@ -151,11 +152,23 @@ def fill_a_region_with_one_parcel(scout, buyer):
     assert [post["latest"] for post in replaced] == [latest] * 200
 
 
+def retry_just_after_losing_a_role(admin):
+    """A write that follows the loss keeps its reply, even within a millisecond of an earlier one.
+    A scene's requests are never that close together."""
+    gain = ("PUT", "/people/admin/roles", {"scout": True, "buyer": False})
+    lose = ("PUT", "/people/admin/roles", {"scout": False, "buyer": False})
+    calls = []
+    for i in range(500):
+        calls += [(*gain, f"before-{i}"), lose, (*lose, f"after-{i}"), (*lose, f"after-{i}")]
+    send_all(admin, calls, 200)
+
+
 random.seed(1)
 server = start()
 try:
     admin = call(None, "POST", "/login", {"name": "admin", "password": PASSWORD})["token"]
     sam, sue, ann, bo, cy = (hire(admin, name) for name in ["sam", "sue", "ann", "bo", "cy"])
+    retry_just_after_losing_a_role(admin)
     call_at_once(sam, [("POST", "/posts", random_post(i)) for i in range(1, POSTS)], 201)
     call(sam, "POST", "/posts", dict(random_post(0), acres=55.55), 201)
     if POSTS == MAX_POSTS:
