@@ -30,7 +30,7 @@ The spec and the tickets leave these open. Each has the answer that the program 
 - A request to set a standing is refused for its caller (403), then its value (400), then an unknown post (404), and then a replaced one (409). An empty `?standing=` gets 400.
 - A post that goes back to `current` is delivered by that write, at the top of the inbox, to each buyer who has a matching search and hasn't seen it. The scout's reply doesn't show whether anyone got it.
 - A retried write gets its first reply, so it may show a standing that has since changed. Gaining a role, or being given the same ones again, doesn't affect that. The next three lines are the exceptions.
-- If its caller has lost any role since the write, a retry gets 409 `already_done`, even once they have it back. But an acceptance gets 403 while they aren't a buyer, and so does a replaced admin's setting of roles.
+- If its caller has lost any role since the write, a retry gets 409 `already_done`, even once they have it back. But an acceptance gets 403 while they aren't a buyer, and so does a replaced admin's setting of roles. If the clock is set back, a write that's made soon after the loss can be taken for one from before it.
 - If its reply was over 1 MiB (1,048,576 bytes), a retry gets 409 `already_done`. That size falls to 2,000 bytes while the server's memory is half full.
 - A retried join gets 409 `taken`, and a retried logout 401. A retried login gets 200, with another token.
 - A near miss counts as seen, so a change that admits one lists it as gained, but doesn't put it in the inbox. A post isn't seen if it was only listed in a suggestion, or was passed over for not being current.

@@ -1,5 +1,6 @@
 // Signing up, logging in, who is admin, and the roles that an admin gives out.
 import error
+import tasks
 import server/http { Anyone, NoLimit, Request, Response, SignedIn, Staff }
 import server/members
 import server/verbs { Verbs }
@@ -50,7 +51,7 @@ fn log_out(caller: SignedIn<Text>, request: Request) -> Response {
 }
 
 fn set_roles(admin: Staff<Text>, request: Request, name: Str, roles: Roles) -> Response {
-  database.write(request, admin, (state, tx) => {
+  response = database.write(request, admin, (state, tx) => {
     // No address is ever confirmed here, so `by_name` would miss anyone who joined under one.
     member = error.found(tx.members.any_by_name(name))
     had = state.roles_of(member.id)
@@ -63,4 +64,8 @@ fn set_roles(admin: Staff<Text>, request: Request, name: Str, roles: Roles) -> R
 
     http.json_of(200, roles)
   })
+
+  // Replies are withheld by the millisecond, so the member's next write has to be in a later one.
+  _ = tasks.sleep(1ms)
+  response
 }
