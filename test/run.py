@@ -12,6 +12,7 @@ import time
 from concurrent.futures import ThreadPoolExecutor
 
 MAX_POSTS, SEARCHES, CLIENTS = 50_000, 100, 32
+MAX_KEPT_REPLY = 1 << 20
 POSTS = int(os.environ.get("POSTS", 2_000))
 PASSWORD = "a long password"
 ZONINGS = "residential multifamily mixed_use agricultural commercial industrial unzoned".split()
@@ -31,7 +32,7 @@ def send_all(token, calls, status):
     if token:
         headers["authorization"] = f"Bearer {token}"
     for method, path, body, *key in calls:
-        keyed = {"idempotency-key": key[0]} if key else {}
+        keyed = {"idempotency-key": key[0]} if any(key) else {}
         connection.request(method, path, body and json.dumps(body).encode(), headers | keyed)
         response = connection.getresponse()
         reply = response.read()
@@ -40,9 +41,9 @@ def send_all(token, calls, status):
     return reply
 
 
-def call(token, method, path, body=None, status=200):
+def call(token, method, path, body=None, status=200, key=None):
     began = time.monotonic()
-    reply = send_all(token, [(method, path, body)], status)
+    reply = send_all(token, [(method, path, body, key)], status)
     print(f"{time.monotonic() - began:6.3f} s {len(reply):9} bytes  {method} {path}")
     return json.loads(reply or "null")
 
@@ -97,8 +98,13 @@ def loosen_a_silent_search(buyer):
 
     [best] = call(buyer, "GET", f"{large}/suggestions")["suggestions"]
     assert len(best["gained"]) == POSTS and best["conditions"][0]["requires"] == {"min_acres": 55}
-    accepted = call(buyer, "POST", f"{large}/suggestions/{best['id']}/accept")
+    accept = f"{large}/suggestions/{best['id']}/accept"
+    accepted = call(buyer, "POST", accept, key="k")
     assert len(accepted["delivered"]) == POSTS - 3
+    if len(json.dumps(accepted, separators=",:")) <= MAX_KEPT_REPLY:
+        assert call(buyer, "POST", accept, key="k") == accepted
+    else:
+        assert call(buyer, "POST", accept, status=409, key="k")["error"] == "already_done"
 
 
 def tighten_a_search_for_everything(buyer):
