@@ -3,7 +3,7 @@
 ## Open questions
 The spec and the tickets leave these open. Each has the answer that the program gives today.
 
-- **What if round figures would drop a useful parcel, or loosen a limit by more than half?** Rules 3 and 8 win, and the suggestion keeps all of its exact figures, as it does for the ticket's three reasons. So a `max_price` of 350000 is raised to 524000, and not to 530000. The alternative is to round whichever of its two limits isn't at fault.
+- **May a suggestion add a zoning that no wanted post has, just so that something still matches?** No. A zoning is added only for a wanted post, and the best change to the zonings is the best of those. So a residential search whose matches are all unwanted isn't told to switch to industrial. The alternative is to try every list of zonings.
 
 ## Rules that must always hold
 1. A suggestion lists exactly the past posts that it would add and remove, and what I accept is what I was shown.
@@ -53,7 +53,7 @@ The spec and the tickets leave these open. Each has the answer that the program 
 - Suggestions are ranked by margin, then by losing fewer other posts, changing fewer conditions and gaining fewer other posts. The best change to each single condition is found, however many posts are marked.
 - A suggestion may add a condition, change the zonings or drop a utility. It may tighten an essential condition, which stays essential at its new value. Its *exact* figures move a limit just far enough to admit or shut out a marked post, and may loosen it by exactly half of its present value. Suggestions are chosen and ranked by those.
 - Each limit that a suggestion moves or adds then goes on, in the same direction, to the first *round* figure, which has at most two significant digits or is zero. An added maximum rounds down, and an added minimum up. The lists are those of the figures that are shown, and accepting saves those figures. No other limit is rounded.
-- A suggestion keeps all of its exact figures if the round ones would match an unwanted post that the exact ones keep out, miss a wanted post that they admit, leave no past post matching, or break rule 3 or 8. A post or a mark that changes which figures are shown puts the suggestion out of date.
+- A suggestion keeps all of its exact figures if the round ones would match an unwanted post that the exact ones keep out, miss a wanted post that they admit, leave no past post matching, or break rule 3 or 8. So a `max_price` of 350000 is raised to 524000, and not to 530000. A post or a mark that changes which figures are shown puts the suggestion out of date.
 - Someone who loses the buyer's role can't read their rows, but their searches go on collecting posts in case they get it back. Accounts aren't deleted.
 - A region or a scout can have 50,000 posts, and a buyer 100 searches. One more gets 409. Posts count whatever their standing, so a full region stays full, even if one scout filled it. Standings can still be set there. A note can have 2,000 bytes, a search's name 200, and a region or a parcel number 60.
 - Ids that are made in the same millisecond count upward, so a gap between two can show that someone saved a search, accepted a change, drew some near misses or put a post back on the market just then. It doesn't show who, or what they search for, or whether a post matched.
