@@ -35,7 +35,7 @@ api $ann POST $search/suggestions/$(api $ann GET $search/suggestions | first id)
 
 **Admins:** a name doesn't prove who joined, even if it's an email address. Anyone can join under any name that's free, and no address is checked. So before you give a role, ask the person whether that account is theirs.
 
-**To replace the admin,** restart the server with an `ADMIN_NAME` that has never had an account, in any capitals, and an `ADMIN_PASSWORD` for it. That account becomes the only admin. Every earlier admin becomes an ordinary member, even in a session that's already open. They keep any scout's or buyer's role, and so does everyone whom they gave one, until the new admin takes it away.
+**To replace the admin,** restart the server with an `ADMIN_NAME` that has never had an account, and an `ADMIN_PASSWORD` for it. Capitals don't make a name new. The new account becomes the only admin. Every earlier admin becomes an ordinary member, even in a session that's already open. They keep any scout's or buyer's role, and so does everyone whom they gave one, until the new admin takes it away.
 
 Starting with any other name, or none, changes nobody's access or password. So check that the new admin can log in. If their name is taken or their password is refused, the server logs a warning and goes on with the admins that it had. Data from an older version may have several, until a new one is added.
 
@@ -80,7 +80,7 @@ Two posts in a region are of the same parcel if their numbers have the same lett
 
 **Scouts:** where two numbers would otherwise count as one, pad each part to a fixed width, as in `01-23` and `12-03`. Write them that way every time, since `01-23` is a different parcel from `1-23`, and doesn't replace its posts.
 
-The values that are tried for a limit come from the marked posts that meet the conditions which that suggestion leaves alone, and not from any that's too far off for a change to admit. For a change to one condition they're all tried, so the best is always found. For a change to two, at most 32 values of each limit are tried in each direction. If there are more, an even spread of them is tried, so a helpful change to two conditions can be missed. One that's offered always outranks the best change to each of the two alone.
+To find a suggestion, the values to try for a limit are taken from the marked posts that meet the conditions which it leaves alone. A post that no change could admit gives none. For a change to one condition they're all tried, so the best is always found. For a change to two, at most 32 values of each limit are tried in each direction. If there are more, an even spread of them is tried, so a helpful change to two conditions can be missed. One that's offered always outranks the best change to each of the two alone.
 
 Suggestions are chosen and ordered by those exact values. Each limit that one moves or adds then goes on, in the same direction, to the first figure with at most two significant digits. So a maximum that's raised to 512500 is offered as 520000, and a minimum that's lowered to 14.59 acres as 14. A suggestion keeps all of its exact figures if round ones would let in a post marked not useful, miss a post that the search wants, match nothing, drop a useful parcel or loosen a limit by more than half. No other limit is rounded.
 
@@ -141,7 +141,8 @@ Nobody else can see a buyer's searches, inbox or marks, but that's mostly only t
 - That a search changes only when its buyer accepts a suggestion, and that a suggestion which is still on offer can be accepted.
 - Delivery, acceptance and changes of standing through races, crashes and disk faults.
 - What a retried write gets, as its caller's roles change.
-- That helpful suggestions are found at all, and are ranked by their exact figures. The best one is compared with brute force on small cases. So is the best change to each condition among 300 posts, and that a change to two outranks those. Removing unwanted posts earns nothing unless the search is too noisy. Marks on posts that another condition keeps out don't make it worse, and marks of either kind on posts that are too far off make no difference.
+- That helpful suggestions are found at all, and are ranked by their exact figures. The best one is compared with brute force on small cases. Marks on posts that another condition keeps out don't make it worse, and marks of either kind on posts that are too far off make no difference. Removing unwanted posts earns nothing unless the search is too noisy.
+- That the best change to each single condition is found, and that a change to two outranks those. Both are compared with brute force on 300 posts.
 - A search's health, which posts it wants, and which near misses are picked each week, including that a parcel takes just one of a search's places.
 - That no reply gives anyone else what a buyer searches for, sees or marks. NOTES.md says what ids, and the time that a reply takes, can show.
 
