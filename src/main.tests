@@ -133,6 +133,23 @@ test "only the last admin to be added sets roles, and no password changes" (
   })
 }
 
+test "a new admin whose password is refused replaces nobody, and one who's added stops retries" {
+  with_server(() => {
+    (ann, admin) = (sign_up("ann"), log_in("admin"))
+    retrying = admin.with_header("idempotency-key", "k")
+    expect put_roles(retrying, "ann", buyer: true).status() == 200
+
+    start(["ADMIN_NAME=boss", "ADMIN_PASSWORD=x"])
+    expect enter("/login", "boss", "x").status() == 401
+    expect put_roles(admin, "admin").status() == 200
+
+    start_with_admin("boss")
+    expect put_roles(retrying, "ann", buyer: true).status() == 403
+    expect ann.get("/searches").status() == 200
+    expect put_roles(log_in("boss"), "ann").status() == 200
+  })
+}
+
 test "whatever fails as an admin is replaced, there's just one" {
   with_server(() => {
     first = log_in("admin")
@@ -173,6 +190,28 @@ test "a post with impossible facts is refused" {
     ] {
       expect sam.post("/posts", json.encode(lot)).status() == 400
     }
+  })
+}
+
+test "a note, a parcel number and a region have their limits in bytes" {
+  (extra, status) = each(("", 201), ("a", 400))
+  with_server(() => {
+    sam = hire_scout("sam")
+    for lot in [
+      Lot { parcel: "A", note: "é".repeat(1_000) + extra },
+      Lot { parcel: "a".repeat(60) + extra },
+      Lot { parcel: "A", region: "a".repeat(60) + extra },
+    ] {
+      expect sam.post("/posts", json.encode(lot)).status() == status
+    }
+  })
+}
+
+test "a page's limit is from 1 to 200" {
+  with_server(() => {
+    sam = hire_scout("sam")
+    statuses = [0, 1, 200, 201].map(limit => sam.get("/posts?limit={limit}").status())
+    expect statuses == [400, 200, 200, 400]
   })
 }
 
@@ -226,6 +265,16 @@ test "a search that makes no sense is refused" {
   })
 }
 
+test "a search's name has 1 to 200 bytes" {
+  with_server(() => {
+    ann = hire_buyer("ann")
+    longest = "é".repeat(100)
+    for (name, status) in [(longest, 201), (longest + "a", 400), ("", 400)] {
+      expect ann.post("/searches", search_body().replace("Lots", name)).status() == status
+    }
+  })
+}
+
 test "a post reaches each buyer once, however many of their searches match it" {
   with_server(() => {
     (sam, ann, bo) = (hire_scout("sam"), hire_buyer("ann"), hire_buyer("bo"))
@@ -243,6 +292,19 @@ test "a post reaches each buyer once, however many of their searches match it" {
     expect ann.delete(first).status() == 204
     save_search(ann)
     expect ann.get("/inbox").body == inbox
+  })
+}
+
+test "a search goes on collecting posts while its buyer has lost the role" {
+  with_server(() => {
+    (sam, ann) = (hire_scout("sam"), hire_buyer("ann"))
+    search = save_search(ann)
+    set_roles("ann")
+    id = post(sam, Lot { parcel: "A" })
+    expect ann.get("/inbox").status() == 403 and ann.get(search).status() == 403
+
+    set_roles("ann", buyer: true)
+    expect ids(ann.get("/inbox")) == [id]
   })
 }
 
@@ -720,6 +782,27 @@ test "a post is replaced by a later one of its parcel in its region, however tha
   })
 }
 
+test "separators don't tell two parcels apart, and leading zeros do" {
+  with_server(() => {
+    sam = hire_scout("sam")
+    posted = ["12-3", "1-23", "01-23"].map(parcel => post(sam, Lot { parcel }))
+    standings = posted.map(id => sam.get("/posts/{id}").text_at("standing"))
+    expect standings == ["replaced", "current", "current"]
+  })
+}
+
+test "a new standing is refused for its caller, then its value, and then its post" {
+  with_server(() => {
+    (sam, ann) = (hire_scout("sam"), hire_buyer("ann"))
+    replaced = post(sam, Lot { parcel: "12-3" })
+    post(sam, Lot { parcel: "1-23" })
+    expect ann.put("/posts/unknown/standing", standing_body("gone")).status() == 403
+    expect sam.put("/posts/unknown/standing", standing_body("gone")).status() == 400
+    expect sam.put("/posts/{replaced}/standing", standing_body("gone")).status() == 400
+    expect sam.put("/posts/{replaced}/standing", standing_body("sold")).status() == 409
+  })
+}
+
 test "a new search isn't sent prices that no longer stand" {
   with_server(() => {
     (sam, ann) = (hire_scout("sam"), hire_buyer("ann"))
@@ -909,11 +992,18 @@ fn requirements(reply: Reply, list: Str) -> Text {
   found.join(" ")
 }
 
-// Posts a lot, which the buyer draws as a near miss and marks.
-fn draw_and_mark(scout: TestClient, buyer: TestClient, search: Str, lot: Lot, verdict: Str) {
+// Posts a lot, which the buyer draws as a near miss and marks. Returns its id.
+fn draw_and_mark(
+  scout: TestClient,
+  buyer: TestClient,
+  search: Str,
+  lot: Lot,
+  verdict: Str,
+) -> ignorable Text {
   id = post(scout, lot)
   expect buyer.post("{search}/near-misses", "").contains(id)
   mark(buyer, id, verdict)
+  id
 }
 
 test "a round figure is what's shown, listed, saved and delivered by" {
@@ -989,6 +1079,20 @@ test "a round figure may lose an unmarked post, which is listed" {
   })
 }
 
+test "rounding can leave one of two changes with nothing to do" {
+  with_server(() => {
+    (sam, ann) = (hire_scout("sam"), hire_buyer("ann"))
+    search = save_search(ann, "[]")
+    mark(ann, post(sam, Lot { parcel: "A", price: 600_000 }), "useful")
+    mark(ann, post(sam, Lot { parcel: "B", price: 695_000, utilities: ["sewer"] }), "not_useful")
+    post(sam, Lot { parcel: "C", price: 697_000 })
+    mark(ann, post(sam, Lot { parcel: "D", price: 700_000 }), "not_useful")
+    (cap, water) = (`{"max_price":690000}`, `{"utility":"water"}`)
+    advice = expect_offers(ann, search, ["{cap} {water}", cap, water])
+    expect [0, 1, 2].map(i => parcels(advice, "suggestions.{i}.lost")) == ["B C D", "B C D", "B"]
+  })
+}
+
 test "a figure stays exact if the round one would let in an unwanted post" {
   with_server(() => {
     (sam, ann) = (hire_scout("sam"), hire_buyer("ann"))
@@ -1035,6 +1139,50 @@ test "a search that's only too quiet isn't told to give up its matches" {
     expect advice.json_at("health.too_noisy") == "false"
     expect parcels(advice, "suggestions.0.gained") == "mixed"
     expect parcels(advice, "suggestions.0.lost") == ""
+  })
+}
+
+test "a zoning is added only for a wanted post" {
+  with_server(() => {
+    (sam, ann) = (hire_scout("sam"), hire_buyer("ann"))
+    search = save_search(ann, `[{"requires":{"zoning":["residential"]}}]`)
+    mark(ann, post(sam, Lot { parcel: "homes" }), "not_useful")
+    works = post(sam, Lot { parcel: "works", zoning: "industrial" })
+    expect expect_offers(ann, search, []).json_at("health.too_noisy") == "true"
+
+    expect ids(ann.post("{search}/near-misses", "")) == [works]
+    mark(ann, works, "useful")
+    advice = expect_offers(ann, search, [`{"zoning":["industrial"]}`])
+    expect parcels(advice, "suggestions.0.gained") == "works"
+    expect parcels(advice, "suggestions.0.lost") == "homes"
+  })
+}
+
+test "a useful post pulls a limit up even once it's replaced, until its mark is cleared" {
+  with_server(() => {
+    (sam, ann) = (hire_scout("sam"), hire_buyer("ann"))
+    search = save_search(ann, up_to_500k)
+    first = draw_and_mark(sam, ann, search, Lot { parcel: "A", price: 740_000 }, "useful")
+    second = post(sam, Lot { parcel: "A", price: 490_000 })
+    expect ids(ann.get("/inbox")) == [second]
+    advice = expect_offers(ann, search, [`{"max_price":740000}`])
+    expect column(advice, "id", "suggestions.0.gained") == first
+    expect column(advice, "standing", "suggestions.0.gained") == "replaced"
+
+    expect ann.delete("/marks/{first}").status() == 204
+    expect_offers(ann, search, [])
+  })
+}
+
+test "a useful mark doesn't protect the same land under a padded number" {
+  with_server(() => {
+    (sam, ann) = (hire_scout("sam"), hire_buyer("ann"))
+    search = save_search(ann, "[]")
+    mark(ann, post(sam, Lot { parcel: "1-23", price: 400_000 }), "useful")
+    mark(ann, post(sam, Lot { parcel: "dud", price: 440_000 }), "not_useful")
+    post(sam, Lot { parcel: "01-23", price: 450_000 })
+    advice = expect_offers(ann, search, [`{"max_price":430000}`])
+    expect parcels(advice, "suggestions.0.lost") == "dud 01-23"
   })
 }
 

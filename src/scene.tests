@@ -45,6 +45,7 @@ pub data Lot {
   price: Int = 500_000,
   zoning: Text = "residential",
   utilities: List<Text> = ["water", "sewer"],
+  note: Text = "",
 }
 
 pub Lot is json.Json
