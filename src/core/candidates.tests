@@ -25,10 +25,13 @@ test "a limit isn't moved out of range" {
   expect tried([], :min_price, most) == [] and tried([], :min_acres, most) == []
 }
 
-test "many marks are thinned, keeping the smallest step and the largest" {
+test "thinning many steps keeps the smallest and the largest" {
   past = List.filled_by(500, i => posted("{i}", lot(price: 1_001 + i), :not_useful))
-  limits = tried([], :max_price, past)
-  expect limits.size == 32 and limits[0] == :max_price(1_499) and limits[31] == :max_price(1_000)
+  all: List<Requirement?> = List.filled_by(500, i => :max_price(1_499 - i))
+  expect tried([], :max_price, past) == all
+
+  few = Evidence([], past, is_noisy: true).candidates([], :max_price, max_steps_in_a_pair)
+  expect few.size == 32 and few[0] == :max_price(1_499) and few[31] == :max_price(1_000)
 }
 
 test "zonings are added and removed as the marks point" {

@@ -1,5 +1,6 @@
 import random
 import ./changes { condition_on }
+import ./conditions { matches, Requirement }
 import ./history { Mark }
 import ./land { Facts, Hundredths, Utility }
 import ./samples { ids, lot, must, posted, wish }
