@@ -8,8 +8,9 @@ import server/scenarios { anonymous, as_user, Call, day, kill, Reply, start, Tes
 import server/two_worlds
 import ./model
 import ./scene {
-  admin_settings, column, enter, hire_buyer, hire_scout, log_in, Lot, mark, parcels, post,
-  put_roles, save_search, search_body, set_roles, set_standing, sign_up, standing_body,
+  admin_settings, column, enter, hire_buyer, hire_scout, log_in, Lot, mark, parcels, post, ids,
+  post_all, priced, with_key, put_roles, save_search, search_body, set_roles, set_standing, sign_up,
+  standing_body,
 }
 
 with scenarios
@@ -136,7 +137,7 @@ test "only the last admin to be added sets roles, and no password changes" (
 test "a new admin whose password is refused replaces nobody, and one who's added stops retries" {
   with_server(() => {
     (ann, admin) = (sign_up("ann"), log_in("admin"))
-    retrying = admin.with_header("idempotency-key", "k")
+    retrying = with_key(admin, "k")
     expect put_roles(retrying, "ann", buyer: true).status() == 200
 
     start(["ADMIN_NAME=boss", "ADMIN_PASSWORD=x"])
@@ -322,7 +323,7 @@ test "posts that race with new searches are each delivered once" {
 
 test "whatever fails, a saved post is delivered, and a retry doesn't deliver it twice" {
   with_server(() => {
-    (sam, ann) = (hire_scout("sam").with_header("idempotency-key", "k"), hire_buyer("ann"))
+    (sam, ann) = (with_key(hire_scout("sam"), "k"), hire_buyer("ann"))
     save_search(ann)
     lot = json.encode(Lot { parcel: "A" })
     reply = simulate(() => sam.post("/posts", lot))
@@ -398,12 +399,6 @@ test "of equally near posts that are sent at once, the newest are the near misse
 }
 
 const up_to_500k = `[{"requires":{"max_price":500000}}]`
-
-fn ids(reply: Reply) -> List<Text> {
-  var found = List<Text>()
-  for i in 0..reply.int_at("items.size") { found.push(reply.text_at("items.{i}.id")) }
-  found
-}
 
 test "a parcel's old prices aren't near misses" {
   falls_within_limit = each(false, true)
@@ -490,6 +485,16 @@ fn quiet_search(scout: TestClient, buyer: TestClient) -> Text {
   search
 }
 
+// Saves a search with no conditions that's too noisy, and returns its path and its four posts. The
+// one at 600,000 is useful, those at 500,000 and 700,000 aren't, and the cheapest has no mark.
+fn noisy_search(scout: TestClient, buyer: TestClient) -> (Text, List<Text>) {
+  search = save_search(buyer, "[]")
+  posted = post_all(scout, priced([100_000, 500_000, 600_000, 700_000]))
+  mark(buyer, posted[2], "useful")
+  for id in [posted[1], posted[3]] { mark(buyer, id, "not_useful") }
+  (search, posted)
+}
+
 test "a useful near miss leads to a suggestion, until another search covers it" {
   with_server(() => {
     (sam, ann) = (hire_scout("sam"), hire_buyer("ann"))
@@ -556,16 +561,15 @@ test "a search for lots isn't told to take a farm that was a near miss of anothe
     advice = ann.get("{lots}/suggestions")
     expect advice.json_at("health.too_quiet") == "false"
     expect advice.int_at("health.wanted_but_missed") == 0 and advice.int_at("suggestions.size") == 0
-    expect_one_offer(ann, farms, `{"min_acres":450.00}`, gaining: "farm")
+    expect_loosening(ann, farms, `{"min_acres":450.00}`, gaining: "farm")
   })
 }
 
-// Expects a search to miss one wanted post, and to be offered just this limit.
-fn expect_one_offer(buyer: TestClient, search: Str, limit: Str, gaining: Str) {
-  advice = buyer.get("{search}/suggestions")
-  expect advice.int_at("health.wanted_but_missed") == 1 and advice.int_at("suggestions.size") == 1
-  expect advice.int_at("suggestions.0.changes.size") == 1
-  expect advice.json_at("suggestions.0.changes.0.to.requires") == limit
+// Expects a search of one limit to miss one wanted post, and to be offered just this for it.
+fn expect_loosening(buyer: TestClient, search: Str, to: Str, gaining: Str) {
+  advice = expect_offers(buyer, search, [to])
+  expect advice.int_at("health.wanted_but_missed") == 1
+  expect column(advice, "to.requires", "suggestions.0.changes") == to
   expect parcels(advice, "suggestions.0.gained") == gaining
 }
 
@@ -584,9 +588,9 @@ test "a maximum rises by up to half of its present value" {
       Lot { parcel: "B", acres: 3.01 },
     ])
     search = save_search(ann, `[{"requires":{"max_acres":2}}]`)
-    expect_one_offer(ann, search, `{"max_acres":3.00}`, gaining: "A")
+    expect_loosening(ann, search, `{"max_acres":3.00}`, gaining: "A")
     expect ann.post(best_offer(ann, search), "").status() == 200
-    expect_one_offer(ann, search, `{"max_acres":3.10}`, gaining: "B")
+    expect_loosening(ann, search, `{"max_acres":3.10}`, gaining: "B")
   })
 }
 
@@ -599,7 +603,7 @@ test "a minimum falls by up to half of its present value" {
     }))
 
     search = save_search(ann, `[{"requires":{"min_acres":100}}]`)
-    expect_one_offer(ann, search, `{"min_acres":50.00}`, gaining: "50")
+    expect_loosening(ann, search, `{"min_acres":50.00}`, gaining: "50")
   })
 }
 
@@ -654,7 +658,7 @@ test "whatever fails, an acceptance is made whole or not at all, and can be retr
   with_server(() => {
     (sam, ann) = (hire_scout("sam"), hire_buyer("ann"))
     search = quiet_search(sam, ann)
-    (offer, retrying) = (best_offer(ann, search), ann.with_header("idempotency-key", "k"))
+    (offer, retrying) = (best_offer(ann, search), with_key(ann, "k"))
     reply = simulate(() => retrying.post(offer, ""))
     is_changed = ann.get("{search}/matches").contains("wanted")
     if reply.end is :status(200) { expect is_changed }
@@ -669,7 +673,7 @@ test "a retried acceptance gets its first reply, even once the search is deleted
   with_server(() => {
     (sam, ann) = (hire_scout("sam"), hire_buyer("ann"))
     search = quiet_search(sam, ann)
-    (offer, retrying) = (best_offer(ann, search), ann.with_header("idempotency-key", "k"))
+    (offer, retrying) = (best_offer(ann, search), with_key(ann, "k"))
     first = retrying.post(offer, "")
     expect first.status() == 200 and ann.delete(search).status() == 204
 
@@ -682,7 +686,7 @@ test "a retried acceptance gets its first reply, even once the search is deleted
 test "a retried post gets its first reply until its scout loses a role" {
   with_server(() => {
     sam = hire_scout("sam")
-    (retrying, lot) = (sam.with_header("idempotency-key", "k"), json.encode(Lot { parcel: "A" }))
+    (retrying, lot) = (with_key(sam, "k"), json.encode(Lot { parcel: "A" }))
     first = retrying.post("/posts", lot)
     expect first.status() == 201
     for buyer in [false, true] {
@@ -718,7 +722,7 @@ test "a retry gets its first reply unless its caller has lost a role since" (see
         (is_buyer, "/searches", search_body()),
       ] {
         if not may { continue }
-        call = sam.with_header("idempotency-key", "{writes.size}").new_request("POST", path, body)
+        call = with_key(sam, "{writes.size}").new_request("POST", path, body)
         writes.push((call, call.send()))
       }
 
@@ -736,22 +740,22 @@ test "a retry gets its first reply unless its caller has lost a role since" (see
 
 test "a retried join, login, logout or acceptance without the role gets what the README says" {
   with_server(() => {
-    retrying = anonymous().with_header("idempotency-key", "k")
+    retrying = with_key(anonymous(), "k")
     body = `{"name":"ann","password":"ann has a password"}`
     expect retrying.post("/join", body).status() == 200
     expect retrying.post("/join", body).text_at("error") == "taken"
 
-    logging_in = anonymous().with_header("idempotency-key", "l")
+    logging_in = with_key(anonymous(), "l")
     tokens = [0, 1].map(_ => logging_in.post("/login", body).text_at("token"))
     expect tokens[0] != tokens[1]
 
-    leaving = log_in("ann").with_header("idempotency-key", "m")
+    leaving = with_key(log_in("ann"), "m")
     expect [0, 1].map(_ => leaving.post("/logout", "").status()) == [204, 401]
 
     set_roles("ann", buyer: true)
     ann = log_in("ann")
     offer = best_offer(ann, quiet_search(hire_scout("sam"), ann))
-    accepting = ann.with_header("idempotency-key", "n")
+    accepting = with_key(ann, "n")
     expect accepting.post(offer, "").status() == 200
     set_roles("ann")
     expect accepting.post(offer, "").text_at("error") == "not_a_buyer"
@@ -907,16 +911,11 @@ test "it takes a scout, a known post and one of three values to change a standin
   })
 }
 
-// Posts a parcel at each price, with that price as its number, and returns their ids.
-fn post_at(scout: TestClient, prices: [Int]) -> List<Text> {
-  prices.map(price => post(scout, Lot { parcel: "{price}", price }))
-}
-
 test "only current posts are drawn, and one that's then sold keeps its place" {
   with_server(() => {
     (sam, ann) = (hire_scout("sam"), hire_buyer("ann"))
     search = save_search(ann, up_to_500k)
-    posted = post_at(sam, [510_000, 520_000, 530_000, 540_000, 550_000])
+    posted = post_all(sam, priced([510_000, 520_000, 530_000, 540_000, 550_000]))
     set_standing(sam, posted[0], "withdrawn")
     expect parcels(ann.post("{search}/near-misses", "")) == "520000 530000 540000"
 
@@ -926,7 +925,7 @@ test "only current posts are drawn, and one that's then sold keeps its place" {
     expect column(again, "standing") == "sold current current"
 
     mark(ann, posted[1], "useful")
-    expect_one_offer(ann, search, `{"max_price":520000}`, gaining: "510000 520000")
+    expect_loosening(ann, search, `{"max_price":520000}`, gaining: "510000 520000")
     advice = ann.get("{search}/suggestions")
     expect column(advice, "standing", "suggestions.0.gained") == "withdrawn sold"
   })
@@ -936,12 +935,12 @@ test "accepting delivers the gained posts that are current then, and the others 
   with_server(() => {
     (sam, ann) = (hire_scout("sam"), hire_buyer("ann"))
     search = save_search(ann, up_to_500k)
-    posted = post_at(sam, [510_000, 520_000, 550_000])
+    posted = post_all(sam, priced([510_000, 520_000, 550_000]))
     set_standing(sam, posted[0], "sold")
     set_standing(sam, posted[1], "withdrawn")
     expect parcels(ann.post("{search}/near-misses", "")) == "550000"
     mark(ann, posted[2], "useful")
-    expect_one_offer(ann, search, `{"max_price":550000}`, gaining: "510000 520000 550000")
+    expect_loosening(ann, search, `{"max_price":550000}`, gaining: "510000 520000 550000")
 
     offer = best_offer(ann, search)
     set_standing(sam, posted[1], "current")
@@ -954,10 +953,7 @@ test "accepting delivers the gained posts that are current then, and the others 
 test "a search learns as much from sold land" {
   with_server(() => {
     (sam, ann) = (hire_scout("sam"), hire_buyer("ann"))
-    search = save_search(ann, "[]")
-    posted = post_at(sam, [100_000, 500_000, 600_000, 700_000])
-    mark(ann, posted[2], "useful")
-    for id in [posted[1], posted[3]] { mark(ann, id, "not_useful") }
+    (search, posted) = noisy_search(sam, ann)
     before = ann.get("{search}/suggestions")
     for id in posted[2..] { set_standing(sam, id, "sold") }
 
@@ -980,16 +976,10 @@ fn expect_offers(buyer: TestClient, search: Str, offers: [Str]) -> ignorable Rep
   advice = buyer.get("{search}/suggestions")
   expect advice.int_at("suggestions.size") == offers.size
   for i, offer in offers {
-    expect requirements(advice, "suggestions.{i}.conditions") == offer
+    expect column(advice, "requires", "suggestions.{i}.conditions") == offer
   }
 
   advice
-}
-
-fn requirements(reply: Reply, list: Str) -> Text {
-  var found = List<Text>()
-  for i in 0..reply.int_at("{list}.size") { found.push(reply.json_at("{list}.{i}.requires")) }
-  found.join(" ")
 }
 
 // Posts a lot, which the buyer draws as a near miss and marks. Returns its id.
@@ -1011,11 +1001,11 @@ test "a round figure is what's shown, listed, saved and delivered by" {
     (sam, ann) = (hire_scout("sam"), hire_buyer("ann"))
     search = save_search(ann, up_to_500k)
     draw_and_mark(sam, ann, search, Lot { parcel: "512500", price: 512_500 }, "useful")
-    posted = post_at(sam, [520_000, 520_001])
-    expect_one_offer(ann, search, `{"max_price":520000}`, gaining: "512500 520000")
+    posted = post_all(sam, priced([520_000, 520_001]))
+    expect_loosening(ann, search, `{"max_price":520000}`, gaining: "512500 520000")
 
     expect ann.post(best_offer(ann, search), "").json_at("delivered") == json.encode([posted[0]])
-    expect requirements(ann.get(search), "conditions") == `{"max_price":520000}`
+    expect column(ann.get(search), "requires", "conditions") == `{"max_price":520000}`
     expect parcels(ann.get("/inbox")) == "520000"
   })
 }
@@ -1028,7 +1018,7 @@ test "a limit that a suggestion doesn't change isn't rounded" {
     offered = `{"min_acres":14.00} {"max_price":512345}`
     expect_offers(ann, search, [offered])
     expect ann.post(best_offer(ann, search), "").status() == 200
-    expect requirements(ann.get(search), "conditions") == offered
+    expect column(ann.get(search), "requires", "conditions") == offered
   })
 }
 
@@ -1043,17 +1033,14 @@ test "acres are rounded to two significant digits, wherever the point is" {
     (sam, ann) = (hire_scout("sam"), hire_buyer("ann"))
     search = save_search(ann, "[\{\"requires\":{limit}}]")
     draw_and_mark(sam, ann, search, Lot { parcel: "A", acres }, "useful")
-    expect_one_offer(ann, search, offered, gaining: "A")
+    expect_loosening(ann, search, offered, gaining: "A")
   })
 }
 
 test "an added minimum rounds up and an added maximum down, in the order of their exact figures" {
   with_server(() => {
     (sam, ann) = (hire_scout("sam"), hire_buyer("ann"))
-    search = save_search(ann, "[]")
-    posted = post_at(sam, [100_000, 500_000, 600_000, 700_000])
-    mark(ann, posted[2], "useful")
-    for id in [posted[1], posted[3]] { mark(ann, id, "not_useful") }
+    (search, _) = noisy_search(sam, ann)
     (floor, cap) = (`{"min_price":510000}`, `{"max_price":690000}`)
     expect_offers(ann, search, ["{floor} {cap}", cap, floor])
   })
@@ -1063,7 +1050,7 @@ test "a round figure may lose an unmarked post, which is listed" {
   with_server(() => {
     (sam, ann) = (hire_scout("sam"), hire_buyer("ann"))
     search = save_search(ann, "[]")
-    posted = post_at(sam, [300_000, 995_000, 1_000_000])
+    posted = post_all(sam, priced([300_000, 995_000, 1_000_000]))
     mark(ann, posted[0], "useful")
     mark(ann, posted[2], "not_useful")
     advice = expect_offers(ann, search, [`{"max_price":990000}`])
@@ -1099,7 +1086,7 @@ test "a figure stays exact if the round one would let in an unwanted post" {
     search = save_search(ann, up_to_500k)
     draw_and_mark(sam, ann, search, Lot { parcel: "A", price: 512_500 }, "useful")
     draw_and_mark(sam, ann, search, Lot { parcel: "B", price: 518_000 }, "not_useful")
-    expect_one_offer(ann, search, `{"max_price":512500}`, gaining: "A")
+    expect_loosening(ann, search, `{"max_price":512500}`, gaining: "A")
   })
 }
 
@@ -1107,7 +1094,7 @@ test "a figure stays exact if nothing would match the round one" {
   with_server(() => {
     (sam, ann) = (hire_scout("sam"), hire_buyer("ann"))
     search = save_search(ann, "[]")
-    mark(ann, post_at(sam, [695_000, 700_000])[1], "not_useful")
+    mark(ann, post_all(sam, priced([695_000, 700_000]))[1], "not_useful")
     expect_offers(ann, search, [`{"max_price":699999}`])
   })
 }
@@ -1117,7 +1104,7 @@ test "a figure stays exact if the round one would loosen its limit by more than 
     (sam, ann) = (hire_scout("sam"), hire_buyer("ann"))
     search = save_search(ann, `[{"requires":{"max_price":350000}}]`)
     draw_and_mark(sam, ann, search, Lot { parcel: "A", price: 524_000 }, "useful")
-    expect_one_offer(ann, search, `{"max_price":524000}`, gaining: "A")
+    expect_loosening(ann, search, `{"max_price":524000}`, gaining: "A")
     expect ann.post(best_offer(ann, search), "").status() == 200
   })
 }
@@ -1205,28 +1192,17 @@ test "removing an unwanted post earns nothing until the search is too noisy" {
   })
 }
 
-// A lot at each of these prices, in thousands. Their parcel numbers begin with that of `like`.
-fn priced(like: Lot, thousands: [Int]) -> List<Lot> {
-  var lots = List<Lot>()
-  for i, price in thousands {
-    lots.push(Lot { ..like, parcel: "{like.parcel}{i}", price: 1_000 * price })
-  }
-
-  lots
-}
-
 test "the one helpful price is found among many, and no utility is dropped for nothing" {
   has_dry_posts = each(true, false)
   with_server(() => {
     (sam, ann) = (hire_scout("sam"), hire_buyer("ann"))
-    both = List.filled_by(31, i => 501 + i)
-    mark_and_forget(sam, ann, "useful", priced(Lot { parcel: "A" }, both + [532, 533]))
-    mark_and_forget(sam, ann, "not_useful", priced(Lot { parcel: "B" }, both + [533, 533]))
+    both = List.filled_by(31, i => 501_000 + 1_000 * i)
+    mark_and_forget(sam, ann, "useful", priced(both + [532_000, 533_000], Lot { parcel: "A" }))
+    mark_and_forget(sam, ann, "not_useful", priced(both + [533_000, 533_000], Lot { parcel: "B" }))
     if has_dry_posts {
-      mark_and_forget(sam, ann, "useful", priced(Lot { parcel: "C", utilities: [] }, [540]))
-      mark_and_forget(sam, ann, "not_useful", priced(Lot { parcel: "D", utilities: [] }, [
-        540, 540,
-      ]))
+      mark_and_forget(sam, ann, "useful", priced([540_000], Lot { parcel: "C", utilities: [] }))
+      duds = priced([540_000, 540_000], Lot { parcel: "D", utilities: [] })
+      mark_and_forget(sam, ann, "not_useful", duds)
     }
 
     search =
@@ -1245,7 +1221,8 @@ test "marking posts that are far out of reach doesn't hide a change to two condi
       Lot { parcel: "A", acres: 25.0, price: 300_000 },
       Lot { parcel: "B", acres: 15.0, price: 600_500 },
     ]
-    far = priced(Lot { parcel: "D", acres: 1.0 }, List.filled_by(far_count, i => 501 + i))
+    prices = List.filled_by(far_count, i => 501_000 + 1_000 * i)
+    far = priced(prices, Lot { parcel: "D", acres: 1.0 })
     mark_and_forget(sam, ann, "useful", liked)
     mark_and_forget(
       sam,
@@ -1359,7 +1336,7 @@ test "whatever fails, a post that's back is delivered, and a late retry doesn't 
     id = post(sam, Lot { parcel: "A" })
     set_standing(sam, id, "withdrawn")
     save_search(ann)
-    retrying = sam.with_header("idempotency-key", "k")
+    retrying = with_key(sam, "k")
     reply = simulate(() => retrying.put("/posts/{id}/standing", standing_body("current")))
     expect ids(ann.get("/inbox")) == ids(ann.get("/posts?standing=current"))
     if reply.end is :status(200) { expect ids(ann.get("/inbox")) == [id] }

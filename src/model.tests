@@ -3,7 +3,7 @@
 import json { Json }
 import random { Rng }
 import server/scenarios { hour, Reply, TestClient, wait }
-import ./scene { hire_buyer, hire_scout, log_in, Lot, post, standing_body }
+import ./scene { hire_buyer, hire_scout, log_in, Lot, post, standing_body, with_key }
 
 type Need =
   | min_acres(F64)
@@ -197,7 +197,7 @@ type Buyer {
 }
 
 fn Buyer.send(self, write: Write) -> Reply {
-  @client.with_header("idempotency-key", write.key).call(write.method, write.path, write.body)
+  with_key(@client, write.key).call(write.method, write.path, write.body)
 }
 
 fn Buyer.write(edit self, method: Str, path: Str, body: Str = "") -> Reply {

@@ -17,6 +17,11 @@ pub fn sign_up(name: Str) -> TestClient { signed_in("/join", name) }
 
 pub fn log_in(name: Str) -> TestClient { signed_in("/login", name) }
 
+// Returns the same client, whose writes can be retried under this key.
+pub fn with_key(client: TestClient, key: Str) -> TestClient {
+  client.with_header("idempotency-key", key)
+}
+
 pub fn put_roles(by: TestClient, name: Str, scout: Bool = false, buyer: Bool = false) -> Reply {
   by.put("/people/{name}/roles", "\{\"scout\":{scout},\"buyer\":{buyer}}")
 }
@@ -57,11 +62,28 @@ pub fn post(scout: TestClient, lot: Lot) -> ignorable Text {
   reply.text_at("id")
 }
 
-// Returns one field of each post in a reply's list, with spaces between them.
+pub fn post_all(scout: TestClient, lots: [Lot]) -> List<Text> { lots.map(lot => post(scout, lot)) }
+
+// Returns a lot at each price, each of its own parcel. Its number is that of `like`, then its
+// price, and then an "x" for each earlier lot at that price.
+pub fn priced(prices: [Int], like: Lot = Lot { parcel: "" }) -> List<Lot> {
+  List.filled_by(prices.size, at => {
+    price = prices[at]
+    suffix = "x".repeat(prices[..at].count(earlier => earlier == price))
+    Lot { ..like, parcel: "{like.parcel}{price}{suffix}", price }
+  })
+}
+
+// Returns one field of each item in a reply's list.
+fn values(reply: Reply, field: Str, list: Str) -> List<Text> {
+  List.filled_by(reply.int_at("{list}.size"), i => reply.text_at("{list}.{i}.{field}"))
+}
+
+pub fn ids(reply: Reply) -> List<Text> { values(reply, "id", "items") }
+
+// The same values with spaces between them, which is shorter to write in a test.
 pub fn column(reply: Reply, field: Str, list: Str = "items") -> Text {
-  var values = List<Text>()
-  for i in 0..reply.int_at("{list}.size") { values.push(reply.text_at("{list}.{i}.{field}")) }
-  values.join(" ")
+  values(reply, field, list).join(" ")
 }
 
 pub fn parcels(reply: Reply, list: Str = "items") -> Text { column(reply, "parcel", list) }
