@@ -4,277 +4,16 @@ import random
 import tasks
 import server/access_test { Customer }
 import server/request_search
-import server/scenarios { anonymous, as_user, Call, day, kill, Reply, start, TestClient, wait }
+import server/scenarios { anonymous, Call, day, kill, Reply, start, TestClient, wait }
 import server/two_worlds
 import ./model
-import ./scene {
-  admin_settings, column, enter, hire_buyer, hire_scout, log_in, Lot, mark, parcels, post, ids,
-  post_all, priced, with_key, put_roles, save_search, search_body, set_roles, set_standing, sign_up,
-  standing_body,
+import ./scenes/helpers {
+  column, hire_buyer, hire_scout, ids, log_in, Lot, mark, parcels, post, post_all, priced,
+  put_roles, save_search, search_body, set_roles, set_standing, sign_up, standing_body, up_to_500k,
+  with_key, with_server,
 }
 
 with scenarios
-
-fn with_server(scene: fn()) { scenarios.run(main, settings: admin_settings, scene) }
-
-test "only an admin sets roles, and only for someone who has joined" {
-  with_server(() => {
-    ann = sign_up("ann")
-    both = `{"scout":true,"buyer":true}`
-    expect anonymous().put("/people/ann/roles", both).status() == 401
-    expect ann.put("/people/ann/roles", both).status() == 403
-    expect log_in("admin").put("/people/bo/roles", both).status() == 404
-    expect log_in("admin").put("/people/ann/roles", `{"scout":true}`).status() == 400
-    set_roles("ann", buyer: true)
-  })
-}
-
-test "someone who joins under an email address can be given a role, and lose it" {
-  (name, at_sign) = (each("bo@example.com", "bo@hq"), each("@", "%40"))
-  with_server(() => {
-    bo = sign_up(name)
-    set_roles(name.replace("@", at_sign), buyer: true)
-    expect bo.get("/searches").status() == 200
-    set_roles(name.replace("@", at_sign))
-    expect bo.get("/searches").status() == 403
-    expect put_roles(log_in("admin"), "nobody{at_sign}example.com", buyer: true).status() == 404
-  })
-}
-
-// Parts of a name that might mean something to a URL, or to the library that keeps accounts.
-const name_parts: List<Text> = [
-  "bo", "BO", "@", "@example.com", ".", "/", "\\", "%", "%40", "?", "#", ";", "+", " ", "'", "é",
-  "İ",
-]
-
-test "anyone who can join can be given a role" (seed: u64) {
-  var rng = random.new(seed)
-  names = List.filled_by(8, _ => {
-    List.filled_by(1 + rng.below(4), _ => name_parts[rng.below(name_parts.size)]).join("")
-  })
-
-  with_server(() => {
-    for name in names {
-      reply = enter("/join", name, "a long password")
-      if reply.status() is 400 | 409 { continue }
-      member = as_user(reply.text_at("id")).with_login(reply)
-      expect member.get("/searches").status() == 403
-      set_roles(name.percent_encode(), buyer: true)
-      expect member.get("/searches").status() == 200
-    }
-  })
-}
-
-fn start_with_admin(name: Str) {
-  start(["ADMIN_NAME={name}", "ADMIN_PASSWORD={name} has a password"])
-}
-
-test "a new admin replaces the old one, who keeps their other roles" {
-  with_server(() => {
-    (ann, first) = (hire_buyer("ann"), log_in("admin"))
-    set_roles("admin", scout: true)
-    start_with_admin("boss")
-    boss = log_in("boss")
-    expect put_roles(boss, "ann", buyer: true).status() == 200
-    for former in [first, log_in("admin")] {
-      expect put_roles(former, "ann", buyer: true).status() == 403
-      post(former, Lot { parcel: "A" })
-    }
-
-    expect put_roles(boss, "admin").status() == 200
-    expect first.post("/posts", json.encode(Lot { parcel: "B" })).status() == 403
-    for name in ["admin", "ann", ""] {
-      start_with_admin(name)
-      expect [boss, first, ann].map(by => put_roles(by, "ann").status()) == [200, 403, 403]
-    }
-  })
-}
-
-table Person | login: Str {
-  admin      | "admin"
-  boss       | "boss"
-  loud_boss  | "BOSS"
-  ann        | "ann@example.com"
-}
-
-type AccountEvent = joins(Person) | starts_as(Person) | starts_without_name
-type AccountHistory = List<AccountEvent> where it.size <= 6
-
-// Each account has the password that it was made with, which no other event uses.
-test "only the last admin to be added sets roles, and no password changes" (
-  events: AccountHistory,
-) {
-  with_server(() => {
-    var accounts = Map.of_pairs([(Text("admin"), (log_in("admin"), Text("admin has a password")))])
-    var admin: Text = "admin"
-    for at, event in events {
-      password = "the password of event {at}"
-      name = match event {
-        :joins(person) | :starts_as(person) => person.login
-        :starts_without_name => ""
-      }
-
-      if event is :joins(_) {
-        _ = enter("/join", name, password)
-      } else {
-        start(["ADMIN_NAME={name}", "ADMIN_PASSWORD={password}"])
-      }
-
-      account = name.lower_ascii()
-      if not account.is_empty() and not accounts.has(account) {
-        accounts[account] = (as_user(name).with_login(enter("/login", name, password)), password)
-        if event is :starts_as(_) { admin = account }
-      }
-
-      for other, (session, first_password) in accounts {
-        expect put_roles(session, "admin").status() == if other == admin { 200 } else { 403 }
-        expect enter("/login", other, first_password).status() == 200
-      }
-    }
-  })
-}
-
-test "a new admin whose password is refused replaces nobody, and one who's added stops retries" {
-  with_server(() => {
-    (ann, admin) = (sign_up("ann"), log_in("admin"))
-    retrying = with_key(admin, "k")
-    expect put_roles(retrying, "ann", buyer: true).status() == 200
-
-    start(["ADMIN_NAME=boss", "ADMIN_PASSWORD=x"])
-    expect enter("/login", "boss", "x").status() == 401
-    expect put_roles(admin, "admin").status() == 200
-
-    start_with_admin("boss")
-    expect put_roles(retrying, "ann", buyer: true).status() == 403
-    expect ann.get("/searches").status() == 200
-    expect put_roles(log_in("boss"), "ann").status() == 200
-  })
-}
-
-test "whatever fails as an admin is replaced, there's just one" {
-  with_server(() => {
-    first = log_in("admin")
-    simulate(() => start_with_admin("boss"))
-    is_added = enter("/login", "boss", "boss has a password").status() == 200
-    expect put_roles(first, "admin").status() == if is_added { 403 } else { 200 }
-    if is_added { expect put_roles(log_in("boss"), "admin").status() == 200 }
-  })
-}
-
-test "a post outlasts a crash, and lists come newest first, in pages" {
-  with_server(() => {
-    sam = hire_scout("sam")
-    id = post(sam, Lot { parcel: "A", acres: 12.25, utilities: ["gas", "water", "gas"] })
-    for parcel in ["B", "C"] { post(sam, Lot { parcel }) }
-
-    kill()
-    start([])
-    expect sam.get("/posts/{id}").json_at("acres") == "12.25"
-    expect sam.get("/posts/{id}").json_at("utilities") == `["water","gas"]`
-    first = sam.get("/posts?limit=2")
-    expect parcels(first) == "C B"
-    expect parcels(sam.get("/posts?from={first.text_at("next")}")) == "A"
-  })
-}
-
-test "a post with impossible facts is refused" {
-  with_server(() => {
-    sam = hire_scout("sam")
-    for lot in [
-      Lot { parcel: "--" },
-      Lot { parcel: "A", region: "North" },
-      Lot { parcel: "A", acres: 0.0 },
-      Lot { parcel: "A", acres: 1.005 },
-      Lot { parcel: "A", price: -1 },
-      Lot { parcel: "A", zoning: "lunar" },
-      Lot { parcel: "A", utilities: ["steam"] },
-    ] {
-      expect sam.post("/posts", json.encode(lot)).status() == 400
-    }
-  })
-}
-
-test "a note, a parcel number and a region have their limits in bytes" {
-  (extra, status) = each(("", 201), ("a", 400))
-  with_server(() => {
-    sam = hire_scout("sam")
-    for lot in [
-      Lot { parcel: "A", note: "é".repeat(1_000) + extra },
-      Lot { parcel: "a".repeat(60) + extra },
-      Lot { parcel: "A", region: "a".repeat(60) + extra },
-    ] {
-      expect sam.post("/posts", json.encode(lot)).status() == status
-    }
-  })
-}
-
-test "a page's limit is from 1 to 200" {
-  with_server(() => {
-    sam = hire_scout("sam")
-    statuses = [0, 1, 200, 201].map(limit => sam.get("/posts?limit={limit}").status())
-    expect statuses == [400, 200, 200, 400]
-  })
-}
-
-test "it takes a scout to post, and a role to read posts" {
-  with_server(() => {
-    (sam, ann, stranger) = (hire_scout("sam"), hire_buyer("ann"), sign_up("eve"))
-    id = post(sam, Lot { parcel: "A" })
-    expect ann.post("/posts", json.encode(Lot { parcel: "B" })).status() == 403
-    expect ann.get("/posts/{id}").status() == 200
-
-    set_roles("sam")
-    for outsider in [stranger, sam] {
-      expect outsider.get("/posts").status() == 403
-      expect outsider.get("/posts/{id}").status() == 403
-      expect outsider.post("/posts", json.encode(Lot { parcel: "B" })).status() == 403
-    }
-  })
-}
-
-test "a search matches posts in its region, and only its buyer can see or delete it" {
-  with_server(() => {
-    (sam, ann, bo) = (hire_scout("sam"), hire_buyer("ann"), hire_buyer("bo"))
-    post(sam, Lot { parcel: "fits" })
-    post(sam, Lot { parcel: "small", acres: 9.99 })
-    post(sam, Lot { parcel: "away", region: "south" })
-    search = save_search(ann)
-    expect parcels(ann.get("{search}/matches")) == "fits"
-    expect ann.get(search).json_at("conditions.2.essential") == "true"
-
-    expect sam.post("/searches", search_body()).status() == 403
-    expect bo.get("/searches").int_at("items.size") == 0
-    expect bo.get(search).status() == 404 and bo.delete(search).status() == 404
-    expect ann.get("/searches").int_at("items.size") == 1
-    expect ann.delete(search).status() == 204
-    expect ann.get(search).status() == 404
-  })
-}
-
-test "a search that makes no sense is refused" {
-  with_server(() => {
-    ann = hire_buyer("ann")
-    for conditions in [
-      `[{"requires":{"min_acres":10}},{"requires":{"max_acres":5}}]`,
-      `[{"requires":{"max_price":10}},{"requires":{"max_price":5}}]`,
-      `[{"requires":{"zoning":[]}}]`,
-      `[{"requires":{"min_acres":1,"max_acres":5}}]`,
-      `[{"requires":{"utility":"water"},"esential":true}]`,
-    ] {
-      expect ann.post("/searches", search_body(conditions)).status() == 400
-    }
-  })
-}
-
-test "a search's name has 1 to 200 bytes" {
-  with_server(() => {
-    ann = hire_buyer("ann")
-    longest = "é".repeat(100)
-    for (name, status) in [(longest, 201), (longest + "a", 400), ("", 400)] {
-      expect ann.post("/searches", search_body().replace("Lots", name)).status() == status
-    }
-  })
-}
 
 test "a post reaches each buyer once, however many of their searches match it" {
   with_server(() => {
@@ -335,25 +74,6 @@ test "whatever fails, a saved post is delivered, and a retry doesn't deliver it 
   })
 }
 
-test "a buyer can mark a post that they were shown, and change their mind" {
-  with_server(() => {
-    (sam, ann, bo) = (hire_scout("sam"), hire_buyer("ann"), hire_buyer("bo"))
-    for buyer in [ann, bo] { save_search(buyer) }
-    shown = post(sam, Lot { parcel: "A" })
-    unseen = post(sam, Lot { parcel: "B", acres: 1.0 })
-    expect ann.put("/marks/{unseen}", `{"mark":"useful"}`).status() == 404
-
-    for verdict in ["useful", "not_useful"] {
-      mark(ann, shown, verdict)
-      expect ann.get("/inbox").text_at("items.0.mark") == verdict
-      expect bo.get("/inbox").json_at("items.0.mark") == "null"
-    }
-
-    expect ann.delete("/marks/{shown}").status() == 204
-    expect ann.get("/inbox").json_at("items.0.mark") == "null"
-  })
-}
-
 test "a search gets three new near misses a week, however often its buyer asks" {
   with_server(() => {  // The scene starts on Monday, March 1.
     (sam, ann) = (hire_scout("sam"), hire_buyer("ann"))
@@ -397,8 +117,6 @@ test "of equally near posts that are sent at once, the newest are the near misse
     expect parcels(ann.post(draw, "")) == parcels(ann.get("/posts?limit=3"))
   })
 }
-
-const up_to_500k = `[{"requires":{"max_price":500000}}]`
 
 test "a parcel's old prices aren't near misses" {
   falls_within_limit = each(false, true)

@@ -1,8 +1,15 @@
 // Helpers for the tests that run the real server on a simulated network, disk and clock.
 import json
-import server/scenarios { Reply, TestClient, anonymous, as_user }
+import server/scenarios { Reply, TestClient, anonymous, as_user, start }
+import ../main
 
-pub const admin_settings: List<Text> = ["ADMIN_NAME=admin", "ADMIN_PASSWORD=admin has a password"]
+const admin_settings: List<Text> = ["ADMIN_NAME=admin", "ADMIN_PASSWORD=admin has a password"]
+
+pub fn with_server(scene: fn()) { scenarios.run(main.main, settings: admin_settings, scene) }
+
+pub fn start_with_admin(name: Str) {
+  start(["ADMIN_NAME={name}", "ADMIN_PASSWORD={name} has a password"])
+}
 
 // Joins or logs in.
 pub fn enter(path: Str, name: Str, password: Str) -> Reply {
@@ -91,6 +98,8 @@ pub fn parcels(reply: Reply, list: Str = "items") -> Text { column(reply, "parce
 // At least 10 acres, for at most $800,000. Water is essential.
 const usual_conditions = `[{"requires":{"min_acres":10}},{"requires":{"max_price":800000}},`
   + `{"requires":{"utility":"water"},"essential":true}]`
+
+pub const up_to_500k = `[{"requires":{"max_price":500000}}]`
 
 pub fn search_body(conditions: Str = usual_conditions) -> Text {
   "\{\"name\":\"Lots\",\"region\":\"north\",\"conditions\":{conditions}}"
