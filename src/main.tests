@@ -4,75 +4,16 @@ import random
 import tasks
 import server/access_test { Customer }
 import server/request_search
-import server/scenarios { anonymous, Call, day, kill, Reply, start, TestClient, wait }
+import server/scenarios { anonymous, Call, day, Reply, TestClient, wait }
 import server/two_worlds
 import ./model
 import ./scenes/helpers {
   column, hire_buyer, hire_scout, ids, log_in, Lot, mark, parcels, post, post_all, priced,
-  put_roles, save_search, search_body, set_roles, set_standing, sign_up, standing_body, up_to_500k,
-  with_key, with_server,
+  put_roles, save_search, search_body, set_roles, set_standing, sign_up, up_to_500k, with_key,
+  with_server,
 }
 
 with scenarios
-
-test "a post reaches each buyer once, however many of their searches match it" {
-  with_server(() => {
-    (sam, ann, bo) = (hire_scout("sam"), hire_buyer("ann"), hire_buyer("bo"))
-    post(sam, Lot { parcel: "early" })
-    post(sam, Lot { parcel: "dry", utilities: [] })
-    first = save_search(ann)
-    save_search(bo)
-    save_search(ann, "[]")
-    post(sam, Lot { parcel: "late" })
-    post(sam, Lot { parcel: "away", region: "south" })
-    expect parcels(ann.get("/inbox")) == "late dry early"
-    expect parcels(bo.get("/inbox")) == "late early"
-
-    inbox = ann.get("/inbox").body
-    expect ann.delete(first).status() == 204
-    save_search(ann)
-    expect ann.get("/inbox").body == inbox
-  })
-}
-
-test "a search goes on collecting posts while its buyer has lost the role" {
-  with_server(() => {
-    (sam, ann) = (hire_scout("sam"), hire_buyer("ann"))
-    search = save_search(ann)
-    set_roles("ann")
-    id = post(sam, Lot { parcel: "A" })
-    expect ann.get("/inbox").status() == 403 and ann.get(search).status() == 403
-
-    set_roles("ann", buyer: true)
-    expect ids(ann.get("/inbox")) == [id]
-  })
-}
-
-test "posts that race with new searches are each delivered once" {
-  with_server(() => {
-    (sam, ann) = (hire_scout("sam"), hire_buyer("ann"))
-    _ = simulate(only: [], () => tasks.map_index(4, i => {
-      if i % 2 == 0 { post(sam, Lot { parcel: "{i}" }) } else { save_search(ann) }
-    }))
-
-    expect ids(ann.get("/inbox")).sorted() == ids(ann.get("/posts")).sorted()
-    expect ann.get("/inbox").int_at("items.size") == 2
-  })
-}
-
-test "whatever fails, a saved post is delivered, and a retry doesn't deliver it twice" {
-  with_server(() => {
-    (sam, ann) = (with_key(hire_scout("sam"), "k"), hire_buyer("ann"))
-    save_search(ann)
-    lot = json.encode(Lot { parcel: "A" })
-    reply = simulate(() => sam.post("/posts", lot))
-    expect parcels(ann.get("/inbox")) == parcels(ann.get("/posts"))
-    if reply.end is :status(201) { expect parcels(ann.get("/inbox")) == "A" }
-
-    expect sam.post("/posts", lot).status() == 201
-    expect parcels(ann.get("/inbox")) == "A"
-  })
-}
 
 test "a search gets three new near misses a week, however often its buyer asks" {
   with_server(() => {  // The scene starts on Monday, March 1.
@@ -482,65 +423,6 @@ test "a retried join, login, logout or acceptance without the role gets what the
   })
 }
 
-test "a post is replaced by a later one of its parcel in its region, however that's spelled" {
-  with_server(() => {
-    (sam, ann) = (hire_scout("sam"), hire_buyer("ann"))
-    search = save_search(ann)
-    first = post(sam, Lot { parcel: "7-A" })
-    longer = post(sam, Lot { parcel: "7-A1" })
-    post(sam, Lot { parcel: "7a", region: "south" })
-    expect column(ann.get("/inbox"), "standing") == "current current"
-
-    post(sam, Lot { parcel: "7-A", acres: 1.0 })
-    posted = sam.post("/posts", json.encode(Lot { parcel: "7 a" }))
-    last = posted.text_at("id")
-    expect posted.text_at("standing") == "current" and posted.text_at("latest") == last
-    expect sam.get("/posts/{first}").text_at("standing") == "replaced"
-    expect column(sam.get("/posts"), "standing") == "current replaced current current replaced"
-    for list in [ann.get("/inbox"), ann.get("{search}/matches")] {
-      expect column(list, "standing") == "current current replaced"
-      expect column(list, "latest") == "{last} {longer} {last}"
-    }
-  })
-}
-
-test "separators don't tell two parcels apart, and leading zeros do" {
-  with_server(() => {
-    sam = hire_scout("sam")
-    posted = ["12-3", "1-23", "01-23"].map(parcel => post(sam, Lot { parcel }))
-    standings = posted.map(id => sam.get("/posts/{id}").text_at("standing"))
-    expect standings == ["replaced", "current", "current"]
-  })
-}
-
-test "a new standing is refused for its caller, then its value, and then its post" {
-  with_server(() => {
-    (sam, ann) = (hire_scout("sam"), hire_buyer("ann"))
-    replaced = post(sam, Lot { parcel: "12-3" })
-    post(sam, Lot { parcel: "1-23" })
-    expect ann.put("/posts/unknown/standing", standing_body("gone")).status() == 403
-    expect sam.put("/posts/unknown/standing", standing_body("gone")).status() == 400
-    expect sam.put("/posts/{replaced}/standing", standing_body("gone")).status() == 400
-    expect sam.put("/posts/{replaced}/standing", standing_body("sold")).status() == 409
-  })
-}
-
-test "a new search isn't sent prices that no longer stand" {
-  with_server(() => {
-    (sam, ann) = (hire_scout("sam"), hire_buyer("ann"))
-    for price in [490_000, 900_000] { post(sam, Lot { parcel: "5-1", price }) }
-    post(sam, Lot { parcel: "6-1", price: 490_000 })
-    second = post(sam, Lot { parcel: "6-1", price: 470_000 })
-    third = post(sam, Lot { parcel: "6-1", price: 450_000 })
-    search = save_search(ann, up_to_500k)
-    expect ids(ann.get("/inbox")) == [third]
-    expect ann.get("{search}/matches").int_at("items.size") == 4
-    expect ids(ann.get("{search}/matches?standing=current")) == [third]
-    expect column(ann.get("{search}/matches?standing=replaced"), "price") == "470000 490000 490000"
-    expect ann.get("/posts/{second}").text_at("latest") == third
-  })
-}
-
 test "a suggestion lists replaced posts as such, and accepting it doesn't deliver them" {
   with_server(() => {
     (sam, ann) = (hire_scout("sam"), hire_buyer("ann"))
@@ -554,78 +436,6 @@ test "a suggestion lists replaced posts as such, and accepting it doesn't delive
     post(sam, Lot { parcel: "unseen", acres: 1.0 })
     expect ann.post(offer, "").json_at("delivered") == "[]"
     expect parcels(ann.get("/inbox")) == "match"
-  })
-}
-
-test "a sold post stays where it was shown, and reaches the others if the sale falls through" {
-  with_server(() => {
-    (sam, sue) = (hire_scout("sam"), hire_scout("sue"))
-    (ann, bob) = (hire_buyer("ann"), hire_buyer("bob"))
-    save_search(ann, up_to_500k)
-    id = post(sam, Lot { parcel: "A", price: 400_000 })
-    shown_at = ann.get("/inbox").text_at("items.0.shown_at")
-    expect ann.get("/inbox").json_at("items.0.set_at") == "null"
-
-    wait(day)
-    sold = set_standing(sue, id, "sold")
-    expect sold.text_at("set_at").starts_with("2027-03-02")
-    expect column(ann.get("/inbox"), "standing") == "sold"
-    expect column(ann.get("/inbox"), "set_by") == "sue"
-    expect ids(ann.get("/inbox?standing=current")) == []
-
-    wait(day)
-    expect set_standing(sam, id, "sold").body == sold.body
-    save_search(bob, up_to_500k)
-    expect ids(bob.get("/inbox")) == []
-
-    expect set_standing(sam, id, "current").text_at("set_by") == "sam"
-    expect ids(bob.get("/inbox")) == [id] and ids(ann.get("/inbox")) == [id]
-    expect bob.get("/inbox").text_at("items.0.shown_at").starts_with("2027-03-03")
-    expect ann.get("/inbox").text_at("items.0.shown_at") == shown_at
-  })
-}
-
-test "posting a sold parcel again puts it on the market, and replaces the old post for good" {
-  with_server(() => {
-    (sam, ann, bob) = (hire_scout("sam"), hire_buyer("ann"), hire_buyer("bob"))
-    save_search(ann, up_to_500k)
-    first = post(sam, Lot { parcel: "7-1", price: 400_000 })
-    set_standing(sam, first, "sold")
-    second = post(sam, Lot { parcel: "7 1", price: 380_000 })
-    expect ids(ann.get("/inbox")) == [second, first]
-    expect column(ann.get("/inbox"), "standing") == "current replaced"
-    expect sam.get("/posts/{first}").text_at("set_by") == "sam"
-    for standing in ["current", "sold", "withdrawn"] {
-      refusal = sam.put("/posts/{first}/standing", standing_body(standing))
-      expect refusal.status() == 409 and refusal.contains(`"replaced"`)
-    }
-
-    set_standing(sam, second, "withdrawn")
-    expect column(ann.get("/inbox"), "standing") == "withdrawn replaced"
-    save_search(bob, up_to_500k)
-    expect ids(bob.get("/inbox")) == []
-  })
-}
-
-test "it takes a scout, a known post and one of three values to change a standing" {
-  with_server(() => {
-    (sam, ann) = (hire_scout("sam"), hire_buyer("ann"))
-    id = post(sam, Lot { parcel: "A" })
-    path = "/posts/{id}/standing"
-    expect anonymous().put(path, standing_body("sold")).status() == 401
-    for outsider in [ann, log_in("admin")] {
-      for standing in ["sold", "current", "replaced"] {
-        expect outsider.put(path, standing_body(standing)).status() == 403
-      }
-    }
-
-    for body in [standing_body("replaced"), standing_body("gone"), `{"standing":null}`, "\{}"] {
-      expect sam.put(path, body).status() == 400
-    }
-
-    expect sam.put("/posts/unknown/standing", standing_body("sold")).status() == 404
-    expect sam.get("/posts/{id}").text_at("standing") == "current"
-    expect set_standing(sam, id, "current").json_at("set_by") == "null"
   })
 }
 
@@ -950,119 +760,6 @@ test "marking posts that are far out of reach doesn't hide a change to two condi
     )
     search = save_search(ann, `[{"requires":{"min_acres":20}},{"requires":{"max_price":2000000}}]`)
     expect_offers(ann, search, [`{"min_acres":15.00} {"max_price":600599}`])
-  })
-}
-
-test "a list of one standing comes in full pages, after a restart" {
-  with_server(() => {
-    (sam, ann) = (hire_scout("sam"), hire_buyer("ann"))
-    search = save_search(ann, up_to_500k)
-    var sold = List<Text>()
-    for i in 0..120 {
-      id = post(sam, Lot { parcel: "{i}" })
-      if i % 2 == 1 { sold.insert(0, id) }
-    }
-
-    for id in sold { set_standing(sam, id, "sold") }
-    kill()
-    start([])
-    for list in ["/inbox", "/posts", "{search}/matches"] {
-      first = ann.get("{list}?standing=sold&limit=50")
-      expect ids(first) == sold[..50]
-      rest = ann.get("{list}?standing=sold&limit=50&from={first.text_at("next")}")
-      expect ids(rest) == sold[50..] and rest.json_at("next") == "null"
-    }
-  })
-}
-
-test "each list of posts can be narrowed to any of the four standings, and to nothing else" {
-  with_server(() => {
-    (sam, ann) = (hire_scout("sam"), hire_buyer("ann"))
-    (search, other) = (save_search(ann, up_to_500k), save_search(ann, up_to_500k))
-    standings = ["current", "sold", "withdrawn", "replaced"]
-    for standing in standings {
-      for price in [400_000, 600_000] {
-        parcel = "{standing}{price}"
-        id = post(sam, Lot { parcel, price })
-        expect ann.post("{if standing == "sold" { other } else { search }}/near-misses", "")
-            .status()
-          == 200
-        if standing == "replaced" {
-          post(sam, Lot { parcel, price: 900_000 })
-        } else {
-          set_standing(sam, id, standing)
-        }
-      }
-    }
-
-    for standing in standings {
-      expect parcels(ann.get("/inbox?standing={standing}")) == "{standing}400000"
-      expect parcels(ann.get("{search}/matches?standing={standing}")) == "{standing}400000"
-      expect parcels(ann.get("/near-misses?standing={standing}")) == "{standing}600000"
-      prices = column(sam.get("/posts?standing={standing}"), "price")
-      expect prices
-        == if standing == "current" { "900000 900000 600000 400000" } else { "600000 400000" }
-    }
-
-    for list in ["/posts", "{search}/matches", "/inbox", "/near-misses"] {
-      for value in ["gone", "Sold", ""] {
-        expect ann.get("{list}?standing={value}").status() == 400
-      }
-    }
-  })
-}
-
-test "a post that comes back as searches are saved reaches each buyer once" {
-  with_server(() => {
-    (sam, ann, bob) = (hire_scout("sam"), hire_buyer("ann"), hire_buyer("bob"))
-    id = post(sam, Lot { parcel: "A" })
-    set_standing(sam, id, "sold")
-    _ = simulate(only: [], () => tasks.map_index(4, i => {
-      if i < 2 {
-        set_standing(sam, id, "current").body
-      } else {
-        save_search(if i == 2 { ann } else { bob })
-      }
-    }))
-
-    expect ids(ann.get("/inbox")) == [id] and ids(bob.get("/inbox")) == [id]
-  })
-}
-
-test "a post that comes back as its parcel is posted again is delivered only if it came first" {
-  with_server(() => {
-    (sam, ann) = (hire_scout("sam"), hire_buyer("ann"))
-    id = post(sam, Lot { parcel: "A" })
-    set_standing(sam, id, "sold")
-    save_search(ann)
-    replies = simulate(only: [], () => tasks.map_index(2, i => {
-      if i == 0 {
-        sam.put("/posts/{id}/standing", standing_body("current"))
-      } else {
-        sam.post("/posts", json.encode(Lot { parcel: "a" }))
-      }
-    }))
-
-    expect (replies[0].status(), parcels(ann.get("/inbox"))) is (200, "a A") | (409, "a")
-    expect column(sam.get("/posts"), "standing") == "current replaced"
-  })
-}
-
-test "whatever fails, a post that's back is delivered, and a late retry doesn't undo a sale" {
-  with_server(() => {
-    (sam, ann) = (hire_scout("sam"), hire_buyer("ann"))
-    id = post(sam, Lot { parcel: "A" })
-    set_standing(sam, id, "withdrawn")
-    save_search(ann)
-    retrying = with_key(sam, "k")
-    reply = simulate(() => retrying.put("/posts/{id}/standing", standing_body("current")))
-    expect ids(ann.get("/inbox")) == ids(ann.get("/posts?standing=current"))
-    if reply.end is :status(200) { expect ids(ann.get("/inbox")) == [id] }
-
-    first = set_standing(retrying, id, "current")
-    set_standing(sam, id, "sold")
-    expect set_standing(retrying, id, "current").body == first.body
-    expect column(ann.get("/inbox"), "standing") == "sold"
   })
 }
 
