@@ -4,7 +4,7 @@ import random
 import tasks
 import server/access_test { Customer }
 import server/request_search
-import server/scenarios { anonymous, Call, day, Reply, TestClient, wait }
+import server/scenarios { anonymous, Call, Reply }
 import server/two_worlds
 import ./model
 import ./scenes/helpers {
@@ -12,147 +12,12 @@ import ./scenes/helpers {
   put_roles, save_search, search_body, set_roles, set_standing, sign_up, up_to_500k, with_key,
   with_server,
 }
+import ./scenes/offers {
+  best_offer, draw_and_mark, expect_loosening, expect_offers, mark_and_forget, noisy_search,
+  quiet_search,
+}
 
 with scenarios
-
-test "a search gets three new near misses a week, however often its buyer asks" {
-  with_server(() => {  // The scene starts on Monday, March 1.
-    (sam, ann) = (hire_scout("sam"), hire_buyer("ann"))
-    draw = "{save_search(ann)}/near-misses"
-    post(sam, Lot { parcel: "match" })
-    post(sam, Lot { parcel: "dry", utilities: [] })
-    post(sam, Lot { parcel: "away", region: "south", acres: 9.9 })
-    post(sam, Lot { parcel: "A5", acres: 5.0 })
-    expect parcels(ann.post(draw, "")) == "A5"
-
-    for acres in 6..=9 { post(sam, Lot { parcel: "A{acres}", acres: F64(acres) }) }
-    replies = simulate(only: [], () => tasks.map_index(2, _ => ann.post(draw, "")))
-    for reply in replies { expect parcels(reply) == "A5 A9 A8" }
-
-    wait(day * 6)
-    expect parcels(ann.post(draw, "")) == "A5 A9 A8"
-    wait(day)
-    next_week = ann.post(draw, "")
-    expect next_week.text_at("week_of") == "2027-03-08" and parcels(next_week) == "A7 A6"
-    expect parcels(ann.get("/near-misses")) == "A6 A7 A8 A9 A5"
-    expect parcels(ann.get("/inbox")) == "match"
-  })
-}
-
-test "two draws at once share the week's three near misses" {
-  with_server(() => {
-    ann = sign_up("ann")
-    set_roles("ann", scout: true, buyer: true)
-    draw = "{save_search(ann)}/near-misses"
-    for acres in 6..=9 { post(ann, Lot { parcel: "A{acres}", acres: F64(acres) }) }
-    replies = simulate(only: [], () => tasks.map_index(2, _ => ann.post(draw, "")))
-    for reply in replies { expect parcels(reply) == "A9 A8 A7" }
-  })
-}
-
-test "of equally near posts that are sent at once, the newest are the near misses" {
-  with_server(() => {
-    (sam, ann) = (hire_scout("sam"), hire_buyer("ann"))
-    draw = "{save_search(ann)}/near-misses"
-    _ = tasks.map_index(4, i => post(sam, Lot { parcel: "{i}", acres: 9.0 }))
-    expect parcels(ann.post(draw, "")) == parcels(ann.get("/posts?limit=3"))
-  })
-}
-
-test "a parcel's old prices aren't near misses" {
-  falls_within_limit = each(false, true)
-  with_server(() => {
-    (sam, ann) = (hire_scout("sam"), hire_buyer("ann"))
-    draw = "{save_search(ann, up_to_500k)}/near-misses"
-    for price in [560_000, 540_000] { post(sam, Lot { parcel: "77-1", price }) }
-    third = post(sam, Lot { parcel: "77-1", price: 520_000 })
-    others = [
-      post(sam, Lot { parcel: "88-1", price: 600_000 }),
-      post(sam, Lot { parcel: "99-1", price: 700_000 }),
-    ]
-
-    if falls_within_limit {
-      fourth = post(sam, Lot { parcel: "77-1", price: 490_000 })
-      expect ids(ann.post(draw, "")) == others and ids(ann.get("/inbox")) == [fourth]
-    } else {
-      expect ids(ann.post(draw, "")) == [third, others[0], others[1]]
-    }
-  })
-}
-
-test "a parcel whose latest post is too far off gives no near miss, however it's spelled" {
-  with_server(() => {
-    (sam, ann) = (hire_scout("sam"), hire_buyer("ann"))
-    draw = "{save_search(ann, up_to_500k)}/near-misses"
-    post(sam, Lot { parcel: "77-1", price: 510_000 })
-    post(sam, Lot { parcel: "77 1", price: 900_000 })
-    expect parcels(ann.post(draw, "")) == ""
-  })
-}
-
-test "a parcel takes one of a search's places in a week, and its new price waits for the next" {
-  with_server(() => {
-    (sam, ann) = (hire_scout("sam"), hire_buyer("ann"))
-    draw = "{save_search(ann, up_to_500k)}/near-misses"
-    first = post(sam, Lot { parcel: "77-1", price: 560_000 })
-    expect ids(ann.post(draw, "")) == [first]
-    second = post(sam, Lot { parcel: "77-1", price: 540_000 })
-    expect ids(ann.post(draw, "")) == [first]
-
-    wait(day * 7)
-    expect ids(ann.post(draw, "")) == [second]
-    expect ids(ann.get("/near-misses")) == [second, first]
-  })
-}
-
-test "a parcel's place is taken only in that search, and another region's post doesn't replace it" {
-  with_server(() => {
-    (sam, ann) = (hire_scout("sam"), hire_buyer("ann"))
-    (one, other) = (save_search(ann, up_to_500k), save_search(ann, up_to_500k))
-    post(sam, Lot { parcel: "77-1", price: 560_000 })
-    expect parcels(ann.post("{one}/near-misses", "")) == "77-1"
-    post(sam, Lot { parcel: "77 1", price: 540_000 })
-    post(sam, Lot { parcel: "771", price: 520_000, region: "south" })
-    expect parcels(ann.post("{one}/near-misses", "")) == "77-1"
-    expect parcels(ann.post("{other}/near-misses", "")) == "77 1"
-  })
-}
-
-test "one buyer's near miss can still reach another's inbox" {
-  with_server(() => {
-    (sam, ann, bob) = (hire_scout("sam"), hire_buyer("ann"), hire_buyer("bob"))
-    draw = "{save_search(ann, up_to_500k)}/near-misses"
-    save_search(bob, up_to_500k)
-    post(sam, Lot { parcel: "A", price: 520_000 })
-    expect parcels(ann.post(draw, "")) == "A"
-    expect parcels(bob.get("/near-misses")) == ""
-
-    save_search(bob, `[{"requires":{"max_price":600000}}]`)
-    expect parcels(bob.get("/inbox")) == "A"
-  })
-}
-
-// Saves a search that's too quiet, and returns its path. It misses "wanted", a near miss that the
-// buyer found useful, and "unseen", which they've never been shown.
-fn quiet_search(scout: TestClient, buyer: TestClient) -> Text {
-  search = save_search(buyer)
-  post(scout, Lot { parcel: "match" })
-  wanted = post(scout, Lot { parcel: "wanted", acres: 8.0 })
-  expect buyer.post("{search}/near-misses", "").contains(wanted)
-  mark(buyer, wanted, "useful")
-  post(scout, Lot { parcel: "unseen", acres: 9.0 })
-  search
-}
-
-// Saves a search with no conditions that's too noisy, and returns its path and its four posts. The
-// one at 600,000 is useful, those at 500,000 and 700,000 aren't, and the cheapest has no mark.
-fn noisy_search(scout: TestClient, buyer: TestClient) -> (Text, List<Text>) {
-  search = save_search(buyer, "[]")
-  posted = post_all(scout, priced([100_000, 500_000, 600_000, 700_000]))
-  mark(buyer, posted[2], "useful")
-  for id in [posted[1], posted[3]] { mark(buyer, id, "not_useful") }
-  (search, posted)
-}
 
 test "a useful near miss leads to a suggestion, until another search covers it" {
   with_server(() => {
@@ -187,12 +52,6 @@ test "a useful parcel that's posted again under another spelling isn't dropped" 
   })
 }
 
-// Returns the path that accepts a search's best suggestion.
-fn best_offer(buyer: TestClient, search: Str) -> Text {
-  id = buyer.get("{search}/suggestions").text_at("suggestions.0.id")
-  "{search}/suggestions/{id}/accept"
-}
-
 test "accepting delivers the gained posts that weren't seen, and later ones that match" {
   with_server(() => {
     (sam, ann) = (hire_scout("sam"), hire_buyer("ann"))
@@ -222,21 +81,6 @@ test "a search for lots isn't told to take a farm that was a near miss of anothe
     expect advice.int_at("health.wanted_but_missed") == 0 and advice.int_at("suggestions.size") == 0
     expect_loosening(ann, farms, `{"min_acres":450.00}`, gaining: "farm")
   })
-}
-
-// Expects a search of one limit to miss one wanted post, and to be offered just this for it.
-fn expect_loosening(buyer: TestClient, search: Str, to: Str, gaining: Str) {
-  advice = expect_offers(buyer, search, [to])
-  expect advice.int_at("health.wanted_but_missed") == 1
-  expect column(advice, "to.requires", "suggestions.0.changes") == to
-  expect parcels(advice, "suggestions.0.gained") == gaining
-}
-
-// Has a buyer mark these lots, and then delete the search that delivered them.
-fn mark_and_forget(scout: TestClient, buyer: TestClient, verdict: Str, lots: [Lot]) {
-  search = save_search(buyer, "[]")
-  for lot in lots { mark(buyer, post(scout, lot), verdict) }
-  expect buyer.delete(search).status() == 204
 }
 
 test "a maximum rises by up to half of its present value" {
@@ -439,26 +283,6 @@ test "a suggestion lists replaced posts as such, and accepting it doesn't delive
   })
 }
 
-test "only current posts are drawn, and one that's then sold keeps its place" {
-  with_server(() => {
-    (sam, ann) = (hire_scout("sam"), hire_buyer("ann"))
-    search = save_search(ann, up_to_500k)
-    posted = post_all(sam, priced([510_000, 520_000, 530_000, 540_000, 550_000]))
-    set_standing(sam, posted[0], "withdrawn")
-    expect parcels(ann.post("{search}/near-misses", "")) == "520000 530000 540000"
-
-    set_standing(sam, posted[1], "sold")
-    again = ann.post("{search}/near-misses", "")
-    expect parcels(again) == "520000 530000 540000"
-    expect column(again, "standing") == "sold current current"
-
-    mark(ann, posted[1], "useful")
-    expect_loosening(ann, search, `{"max_price":520000}`, gaining: "510000 520000")
-    advice = ann.get("{search}/suggestions")
-    expect column(advice, "standing", "suggestions.0.gained") == "withdrawn sold"
-  })
-}
-
 test "accepting delivers the gained posts that are current then, and the others if they return" {
   with_server(() => {
     (sam, ann) = (hire_scout("sam"), hire_buyer("ann"))
@@ -497,31 +321,6 @@ test "a search learns as much from sold land" {
       expect not parcels(advice, "suggestions.{i}.lost").contains("600000")
     }
   })
-}
-
-// Expects a search's suggestions to leave it with these requirements, best first.
-fn expect_offers(buyer: TestClient, search: Str, offers: [Str]) -> ignorable Reply {
-  advice = buyer.get("{search}/suggestions")
-  expect advice.int_at("suggestions.size") == offers.size
-  for i, offer in offers {
-    expect column(advice, "requires", "suggestions.{i}.conditions") == offer
-  }
-
-  advice
-}
-
-// Posts a lot, which the buyer draws as a near miss and marks. Returns its id.
-fn draw_and_mark(
-  scout: TestClient,
-  buyer: TestClient,
-  search: Str,
-  lot: Lot,
-  verdict: Str,
-) -> ignorable Text {
-  id = post(scout, lot)
-  expect buyer.post("{search}/near-misses", "").contains(id)
-  mark(buyer, id, verdict)
-  id
 }
 
 test "a round figure is what's shown, listed, saved and delivered by" {
