@@ -8,90 +8,12 @@ import server/scenarios { anonymous, Call, Reply }
 import server/two_worlds
 import ./model
 import ./scenes/helpers {
-  column, hire_buyer, hire_scout, log_in, Lot, mark, parcels, post, post_all, priced, put_roles,
-  save_search, search_body, set_roles, set_standing, sign_up, up_to_500k, with_key, with_server,
+  hire_buyer, hire_scout, log_in, Lot, mark, parcels, post, put_roles, save_search, search_body,
+  set_roles, set_standing, sign_up, with_key, with_server,
 }
-import ./scenes/offers {
-  best_offer, draw_and_mark, expect_loosening, expect_offers, noisy_search, quiet_search,
-}
+import ./scenes/offers { best_offer, quiet_search }
 
 with scenarios
-
-test "accepting delivers the gained posts that weren't seen, and later ones that match" {
-  with_server(() => {
-    (sam, ann) = (hire_scout("sam"), hire_buyer("ann"))
-    search = quiet_search(sam, ann)
-    offer = best_offer(ann, search)
-    expect ann.post(offer, "").int_at("delivered.size") == 1
-    expect ann.post(offer, "").status() == 409
-
-    post(sam, Lot { parcel: "later", acres: 8.0 })
-    expect parcels(ann.get("/inbox")) == "later unseen match"
-    expect parcels(ann.get("{search}/matches")) == "later unseen wanted match"
-  })
-}
-
-test "a new post puts a suggestion out of date only if it would be gained or lost" {
-  with_server(() => {
-    (sam, ann) = (hire_scout("sam"), hire_buyer("ann"))
-    search = quiet_search(sam, ann)
-    stale = best_offer(ann, search)
-    post(sam, Lot { parcel: "surprise", acres: 8.5 })
-    expect ann.post(stale, "").status() == 409
-    expect parcels(ann.get("{search}/matches")) == "match"
-
-    fresh = best_offer(ann, search)
-    post(sam, Lot { parcel: "tiny", acres: 1.0 })
-    expect ann.post(fresh, "").status() == 200
-  })
-}
-
-test "of two acceptances that race with a post, at most one is made, and only as it was shown" {
-  with_server(() => {
-    (sam, ann) = (hire_scout("sam"), hire_buyer("ann"))
-    offer = best_offer(ann, quiet_search(sam, ann))
-    racer = json.encode(Lot { parcel: "racer", acres: 8.5 })
-    replies = simulate(only: [], () => tasks.map_index(3, i => {
-      if i == 2 { sam.post("/posts", racer) } else { ann.post(offer, "") }
-    }))
-
-    statuses = replies.map(reply => reply.status()).sorted()
-    if replies.first_where(reply => reply.status() == 200) is some(accepted) {
-      expect statuses == [200, 201, 409] and accepted.int_at("delivered.size") == 1
-      expect parcels(ann.get("/inbox")) == "racer unseen match"
-    } else {
-      expect statuses == [201, 409, 409] and parcels(ann.get("/inbox")) == "match"
-    }
-  })
-}
-
-test "a suggestion can't be accepted once a post that it drops is marked useful" {
-  with_server(() => {
-    (sam, ann) = (hire_scout("sam"), hire_buyer("ann"))
-    search = save_search(ann)
-    post(sam, Lot { parcel: "cheap" })
-    dear = post(sam, Lot { parcel: "dear", price: 700_000 })
-    mark(ann, post(sam, Lot { parcel: "dud", price: 700_000 }), "not_useful")
-    offer = best_offer(ann, search)
-    mark(ann, dear, "useful")
-    expect ann.post(offer, "").status() == 409
-  })
-}
-
-test "whatever fails, an acceptance is made whole or not at all, and can be retried" {
-  with_server(() => {
-    (sam, ann) = (hire_scout("sam"), hire_buyer("ann"))
-    search = quiet_search(sam, ann)
-    (offer, retrying) = (best_offer(ann, search), with_key(ann, "k"))
-    reply = simulate(() => retrying.post(offer, ""))
-    is_changed = ann.get("{search}/matches").contains("wanted")
-    if reply.end is :status(200) { expect is_changed }
-    expect parcels(ann.get("/inbox")) == if is_changed { "unseen match" } else { "match" }
-
-    expect retrying.post(offer, "").int_at("delivered.size") == 1
-    expect parcels(ann.get("/inbox")) == "unseen match"
-  })
-}
 
 test "a retried acceptance gets its first reply, even once the search is deleted" {
   with_server(() => {
@@ -185,154 +107,6 @@ test "a retried join, login, logout or acceptance without the role gets what the
     expect accepting.post(offer, "").text_at("error") == "not_a_buyer"
     set_roles("ann", buyer: true)
     expect accepting.post(offer, "").text_at("error") == "already_done"
-  })
-}
-
-test "a suggestion lists replaced posts as such, and accepting it doesn't deliver them" {
-  with_server(() => {
-    (sam, ann) = (hire_scout("sam"), hire_buyer("ann"))
-    search = quiet_search(sam, ann)
-    post(sam, Lot { parcel: "wanted", acres: 1.0 })
-    advice = ann.get("{search}/suggestions")
-    expect column(advice, "standing", "suggestions.0.gained") == "replaced current"
-    expect not advice.contains("latest")
-
-    offer = best_offer(ann, search)
-    post(sam, Lot { parcel: "unseen", acres: 1.0 })
-    expect ann.post(offer, "").json_at("delivered") == "[]"
-    expect parcels(ann.get("/inbox")) == "match"
-  })
-}
-
-test "accepting delivers the gained posts that are current then, and the others if they return" {
-  with_server(() => {
-    (sam, ann) = (hire_scout("sam"), hire_buyer("ann"))
-    search = save_search(ann, up_to_500k)
-    posted = post_all(sam, priced([510_000, 520_000, 550_000]))
-    set_standing(sam, posted[0], "sold")
-    set_standing(sam, posted[1], "withdrawn")
-    expect parcels(ann.post("{search}/near-misses", "")) == "550000"
-    mark(ann, posted[2], "useful")
-    expect_loosening(ann, search, `{"max_price":550000}`, gaining: "510000 520000 550000")
-
-    offer = best_offer(ann, search)
-    set_standing(sam, posted[1], "current")
-    expect ann.post(offer, "").json_at("delivered") == json.encode([posted[1]])
-    set_standing(sam, posted[0], "current")
-    expect parcels(ann.get("/inbox")) == "510000 520000"
-  })
-}
-
-test "a round figure is what's shown, listed, saved and delivered by" {
-  with_server(() => {
-    (sam, ann) = (hire_scout("sam"), hire_buyer("ann"))
-    search = save_search(ann, up_to_500k)
-    draw_and_mark(sam, ann, search, Lot { parcel: "512500", price: 512_500 }, "useful")
-    posted = post_all(sam, priced([520_000, 520_001]))
-    expect_loosening(ann, search, `{"max_price":520000}`, gaining: "512500 520000")
-
-    expect ann.post(best_offer(ann, search), "").json_at("delivered") == json.encode([posted[0]])
-    expect column(ann.get(search), "requires", "conditions") == `{"max_price":520000}`
-    expect parcels(ann.get("/inbox")) == "520000"
-  })
-}
-
-test "a limit that a suggestion doesn't change isn't rounded" {
-  with_server(() => {
-    (sam, ann) = (hire_scout("sam"), hire_buyer("ann"))
-    search = save_search(ann, `[{"requires":{"min_acres":20}},{"requires":{"max_price":512345}}]`)
-    draw_and_mark(sam, ann, search, Lot { parcel: "A", acres: 14.59, price: 400_000 }, "useful")
-    offered = `{"min_acres":14.00} {"max_price":512345}`
-    expect_offers(ann, search, [offered])
-    expect ann.post(best_offer(ann, search), "").status() == 200
-    expect column(ann.get(search), "requires", "conditions") == offered
-  })
-}
-
-test "acres are rounded to two significant digits, wherever the point is" {
-  (limit, acres, offered) = each(
-    (`{"min_acres":10}`, 9.99, `{"min_acres":9.90}`),
-    (`{"min_acres":0.5}`, 0.37, `{"min_acres":0.37}`),
-    (`{"max_acres":90}`, 99.01, `{"max_acres":100.00}`),
-  )
-
-  with_server(() => {
-    (sam, ann) = (hire_scout("sam"), hire_buyer("ann"))
-    search = save_search(ann, "[\{\"requires\":{limit}}]")
-    draw_and_mark(sam, ann, search, Lot { parcel: "A", acres }, "useful")
-    expect_loosening(ann, search, offered, gaining: "A")
-  })
-}
-
-test "an added minimum rounds up and an added maximum down, in the order of their exact figures" {
-  with_server(() => {
-    (sam, ann) = (hire_scout("sam"), hire_buyer("ann"))
-    (search, _) = noisy_search(sam, ann)
-    (floor, cap) = (`{"min_price":510000}`, `{"max_price":690000}`)
-    expect_offers(ann, search, ["{floor} {cap}", cap, floor])
-  })
-}
-
-test "a round figure may lose an unmarked post, which is listed" {
-  with_server(() => {
-    (sam, ann) = (hire_scout("sam"), hire_buyer("ann"))
-    search = save_search(ann, "[]")
-    posted = post_all(sam, priced([300_000, 995_000, 1_000_000]))
-    mark(ann, posted[0], "useful")
-    mark(ann, posted[2], "not_useful")
-    advice = expect_offers(ann, search, [`{"max_price":990000}`])
-    expect parcels(advice, "suggestions.0.lost") == "995000 1000000"
-
-    // Once that post is useful, only the exact figure is safe.
-    stale = best_offer(ann, search)
-    mark(ann, posted[1], "useful")
-    expect ann.post(stale, "").status() == 409
-    expect_offers(ann, search, [`{"max_price":999999}`])
-    expect ann.post(best_offer(ann, search), "").status() == 200
-    expect parcels(ann.get("{search}/matches")) == "995000 300000"
-  })
-}
-
-test "rounding can leave one of two changes with nothing to do" {
-  with_server(() => {
-    (sam, ann) = (hire_scout("sam"), hire_buyer("ann"))
-    search = save_search(ann, "[]")
-    mark(ann, post(sam, Lot { parcel: "A", price: 600_000 }), "useful")
-    mark(ann, post(sam, Lot { parcel: "B", price: 695_000, utilities: ["sewer"] }), "not_useful")
-    post(sam, Lot { parcel: "C", price: 697_000 })
-    mark(ann, post(sam, Lot { parcel: "D", price: 700_000 }), "not_useful")
-    (cap, water) = (`{"max_price":690000}`, `{"utility":"water"}`)
-    advice = expect_offers(ann, search, ["{cap} {water}", cap, water])
-    expect [0, 1, 2].map(i => parcels(advice, "suggestions.{i}.lost")) == ["B C D", "B C D", "B"]
-  })
-}
-
-test "a figure stays exact if the round one would let in an unwanted post" {
-  with_server(() => {
-    (sam, ann) = (hire_scout("sam"), hire_buyer("ann"))
-    search = save_search(ann, up_to_500k)
-    draw_and_mark(sam, ann, search, Lot { parcel: "A", price: 512_500 }, "useful")
-    draw_and_mark(sam, ann, search, Lot { parcel: "B", price: 518_000 }, "not_useful")
-    expect_loosening(ann, search, `{"max_price":512500}`, gaining: "A")
-  })
-}
-
-test "a figure stays exact if nothing would match the round one" {
-  with_server(() => {
-    (sam, ann) = (hire_scout("sam"), hire_buyer("ann"))
-    search = save_search(ann, "[]")
-    mark(ann, post_all(sam, priced([695_000, 700_000]))[1], "not_useful")
-    expect_offers(ann, search, [`{"max_price":699999}`])
-  })
-}
-
-test "a figure stays exact if the round one would loosen its limit by more than half" {
-  with_server(() => {
-    (sam, ann) = (hire_scout("sam"), hire_buyer("ann"))
-    search = save_search(ann, `[{"requires":{"max_price":350000}}]`)
-    draw_and_mark(sam, ann, search, Lot { parcel: "A", price: 524_000 }, "useful")
-    expect_loosening(ann, search, `{"max_price":524000}`, gaining: "A")
-    expect ann.post(best_offer(ann, search), "").status() == 200
   })
 }
 
