@@ -1,6 +1,6 @@
 // Proves that what's worked out for one buyer doesn't depend on another's rows. Nothing calls this
 // code. A proof can't compare two walks of a table that has changed, so the lists of searches and
-// of the inbox are left to the two-worlds tests in main.tests.
+// of the inbox are left to the two-worlds tests in scenes/privacy.tests.
 import error
 import server/private_rows { Private }
 import ./access { Buyer }

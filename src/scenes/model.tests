@@ -3,7 +3,7 @@
 import json { Json }
 import random { Rng }
 import server/scenarios { hour, Reply, TestClient, wait }
-import ./scenes/helpers { hire_buyer, hire_scout, log_in, Lot, post, standing_body, with_key }
+import ./helpers { hire_buyer, hire_scout, log_in, Lot, post, standing_body, with_key }
 
 type Need =
   | min_acres(F64)
