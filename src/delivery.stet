@@ -2,6 +2,7 @@
 import server/private_rows { Private }
 import server/saved_state { Tx }
 import ./access
+import ./standings
 import ./state { Channel, Post, Search, Sighting, State }
 import ./stored {
   adds_just, fits, has_seen, is_current, only_fills_inboxes, saved_search, saved_sighting,
@@ -29,7 +30,7 @@ pub fn show_once(edit state: State, buyer: Str, post: Str, how: Sighting) -> ign
 // scout's next one would tell them how many searches had matched.
 pub fn deliver_post(edit state: State, id: Str, post: Post, at: Moment, order: Str) {
   proved require state.posts.row(id) == post
-  require state.standing(id, post) is :current
+  require standings.of_post(state, id, post) is :current
 
   claim is_current(state, id)
   claim only_fills_inboxes(old state, state)
@@ -86,7 +87,7 @@ fn owed_posts(state: State, buyer: Str, search: Search) -> List<Text> {
 
     post = row.value()
     if not search.matches(post) or state.sightings.has((buyer, row.key())) { continue }
-    if state.standing(row.key(), post) is :current { ids.push(row.key()) }
+    if standings.of_post(state, row.key(), post) is :current { ids.push(row.key()) }
   }
 
   ids

@@ -20,9 +20,8 @@ pub data SeenPost { post: Flat<PostView>, search: Text, shown_at: Moment, mark: 
 pub SeenPost is Json { writes_null = true }
 
 pub fn view(state: State, buyer: Buyer, id: Str, sighting: Sighting) -> SeenPost {
-  post = state.posts.get(id) else panic("posts are never removed")
   SeenPost {
-    post: Flat(posts.view(state, id, post)),
+    post: Flat(state.read_post(id, post => posts.view(state, id, post))),
     search: sighting.search,
     shown_at: sighting.at,
     mark: buyer.mark(state, id),
@@ -39,8 +38,7 @@ pub fn page(
 ) -> Listing<SeenPost> {
   rows = state.sightings.all_by(it => it.channel).under((buyer.id(), channel.name)).reversed()
   listing(rows.page<SeenPost>(wanted.from, wanted.limit, ((_, id), stored) => {
-    is_listed = state.posts.read(id, post => posts.passes(state, id, post, filter))
-      else panic("posts are never removed")
+    is_listed = state.read_post(id, post => posts.passes(state, id, post, filter))
     if is_listed { view(state, buyer, id, buyer.open(stored)) } else { none }
   }))
 }

@@ -5,13 +5,13 @@ import time
 import server/http { Request, Response, SignedIn }
 import server/verbs { Verbs }
 import ./access { Buyer }
-import ./core/land { parcel_key }
 import ./core/nearness { Unseen }
 import ./delivery
 import ./inbox { SeenPost }
 import ./paging { Filter, Listing, Paging }
+import ./standings { CurrentPost }
 import ./state { database, Search, State, week_of, weekly_near_misses }
-import ./stored { is_current, is_latest }
+import ./stored { is_current }
 
 pub fn add_routes(edit router: http.Router<Text>) {
   router.write("POST /searches/:id/near-misses", draw)
@@ -56,30 +56,20 @@ fn drawable(
 ) -> List<Unseen> {
   claim every post in result { is_current(state, post.id) }
 
-  ids = state.posts.all_with_key(it => it.region, search.region).keys()
-  var passed = Set.of(placed.map(id => parcel_of(state, id))), found = List<Unseen>()
-  for at, id in reverse ids {
+  // Only the latest post of a placed parcel can be current.
+  taken = placed.map(id => state.read_post(id, post => standings.latest_of(state, post)))
+  var found = List<Unseen>()
+  for post in take standings.current_in(state, search.region) {
     invariant every each in found { is_current(state, each.id) }
-    invariant every later in ids[at..] {
-      state.posts.row(later) is some(other) and passed.has(parcel_key(other.parcel))
-    }
 
-    post = state.posts.get(id) else panic("posts are never removed")
-    is_first_met = passed.add(parcel_key(post.parcel))
-    prove if is_first_met { is_latest(state, id) }
-    if is_first_met
-        and state.standing_as_set(id) is :current
-        and not state.sightings.has(buyer.key(id)) {
-      found.push(Unseen { id, facts: post.facts, age: now - post.posted_at })
+    CurrentPost { id, facts, posted_at } = take post
+    if not taken.has(id) and not state.sightings.has(buyer.key(id)) {
+      found.push(Unseen { id, facts, age: now - posted_at })
     }
   }
 
   found.reverse()
   found
-}
-
-fn parcel_of(state: State, id: Str) -> Text {
-  state.posts.read(id, post => parcel_key(post.parcel)) else panic("posts are never removed")
 }
 
 fn list(

@@ -9,6 +9,7 @@ import ./core/land { Acres, Dollars, Facts, ParcelNumber, Region, Utility, Zonin
 import ./core/standing { Settable, Standing }
 import ./delivery
 import ./paging { Filter, Listing, Paging, listing }
+import ./standings
 import ./state { database, Note, Post, StandingChange, State }
 
 pub fn add_routes(edit router: http.Router<Text>) {
@@ -43,15 +44,15 @@ pub fn view(state: State, id: Str, post: Post) -> PostView {
     facts: Flat(facts),
     note,
     posted_at,
-    standing: state.standing(id, post),
-    latest: state.latest_of(post),
+    standing: standings.of_post(state, id, post),
+    latest: standings.latest_of(state, post),
     set_by: change?.set_by,
     set_at: change?.set_at,
   }
 }
 
 pub fn passes(state: State, id: Str, post: Post, filter: Filter) -> Bool {
-  filter.standing is none or filter.standing == state.standing(id, post)
+  filter.standing is none or filter.standing == standings.of_post(state, id, post)
 }
 
 data NewPost is Json {
@@ -112,7 +113,7 @@ fn set_standing(
     access.permit_scout(state, tx.user_id)
     to = body.read().standing
     post = error.found(state.posts.get(id))
-    was = state.standing(id, post)
+    was = standings.of_post(state, id, post)
     if was is :replaced {
       fail error.conflict("This parcel has been posted again since.", code: "replaced")
     }

@@ -9,10 +9,10 @@ import ./core/changes { keeps_essentials }
 import ./core/conditions { Condition }
 import ./core/history { Mark }
 import ./core/land { Facts, parcel_key, ParcelNumber, Region }
-import ./core/standing { Settable, Standing }
+import ./core/standing { Settable }
 import ./stored {
-  changes_searches_fairly, delivers_new_matches, delivers_only_matches, is_current, is_latest,
-  is_taken_off, owes_nothing, searches_make_sense, shows_only_current_posts,
+  changes_searches_fairly, delivers_new_matches, delivers_only_matches, owes_nothing,
+  searches_make_sense, shows_only_current_posts,
 }
 
 pub const admin_role = 1
@@ -114,28 +114,9 @@ pub fn State.roles_of(self, member: Str) -> Roles {
   @roles.get(member) else Roles { scout: false, buyer: false }
 }
 
-// Returns the id of the latest post of this post's parcel. Ids are in the order of posting.
-pub fn State.latest_of(self, post: Post) -> Text {
-  claim @posts.row(result)?.parcel_in_region() == post.parcel_in_region()
-  claim is_latest(self, result)
-
-  var newest_first = @posts.all_with_key(it => it.parcel, post.parcel_in_region()).reversed()
-  row = newest_first.next() else panic("a stored post is one of its parcel's")
-  row.key()
-}
-
-// That a post is replaced isn't stored, but read from the index, so it can't be out of date.
-pub fn State.standing(self, id: Str, post: Post) -> Standing {
-  claim if @posts.row(id) == post { (result == :current) == is_current(self, id) }
-
-  if @latest_of(post) == id { @standing_as_set(id) } else { :replaced }
-}
-
-// Returns the standing that a post has for as long as it's its parcel's latest.
-pub fn State.standing_as_set(self, id: Str) -> Standing {
-  claim (result == :current) == not is_taken_off(self, id)
-
-  @standings.read(id, change => change.to.standing) else :current
+// Reads a post whose id came from the tables, without copying its note.
+pub fn State.read_post<R: Owned>(self, id: Str, f: fn(Post) -> R) -> R {
+  @posts.read(id, f) else panic("posts are never removed")
 }
 
 pub State is saved_state.Stored {
@@ -251,8 +232,8 @@ fn State.drops_useful_parcel(self, reader: Reader, was: Search, now: Search) -> 
   var useful = Set<Text>()
   for row in @marks.all().under(reader.owner) {
     if row.value().read(reader) is not some(:useful) { continue }
-    post = @posts.get(row.key().1) else panic("posts are never removed")
-    if post.region == was.region { useful.add(parcel_key(post.parcel)) }
+    (region, parcel) = @read_post(row.key().1, post => post.parcel_in_region())
+    if region == was.region { useful.add(parcel) }
   }
 
   @posts.all_with_key(it => it.region, was.region).any(row => row.read(post => {

@@ -17,6 +17,7 @@ import ./core/standing { Standing }
 import ./core/suggest
 import ./delivery
 import ./searches { SearchView }
+import ./standings { LatestPosts }
 import ./state { database, Search, State }
 import ./stored {
   adds_just, has_seen, is_current, is_fair_change, is_gained, is_lost, only_fills_inboxes,
@@ -62,16 +63,15 @@ fn past_post(state: State, buyer: Buyer, saved: [Search], id: Str, now: Moment) 
   claim result.id == id
   claim state.posts.row(id) is some(post) and is_as_stored(result, state, buyer.id(), post.region)
 
-  post = state.posts.get(id) else panic("posts are never removed")
   mark = buyer.mark(state, id)
-  PastPost {
+  state.read_post(id, post => PastPost {
     id,
     parcel: land.parcel_key(post.parcel),
     facts: post.facts,
     mark,
     age: now - post.posted_at,
     is_covered: mark == :useful and saved.any(other => other.matches(post)),
-  }
+  })
 }
 
 // These lists aren't in pages, so they leave out the scout's note.
@@ -86,25 +86,14 @@ data ListedPost {
 
 ListedPost is Json { writes_null = true }
 
-// Returns the id of each parcel's latest post. Five suggestions may each list a whole region, which
-// takes half as long again if each post is looked up in the index of parcels.
-fn latest_by_parcel(past: [PastPost]) -> Map<Text, Text> {
-  Map.of(past, post => (post.parcel, post.id))  // A later post takes an earlier one's place.
-}
-
-fn listed(state: State, buyer: Buyer, post: PastPost, latest: Map<Text, Text>) -> ListedPost {
+fn listed(state: State, buyer: Buyer, post: PastPost, latest: LatestPosts) -> ListedPost {
   claim result.id == post.id
 
   ListedPost {
     id: post.id,
-    parcel: state.posts.read(post.id, stored => stored.parcel)
-      else panic("posts are never removed"),
+    parcel: state.read_post(post.id, stored => stored.parcel),
     facts: Flat(post.facts),
-    standing: if latest[post.parcel] == post.id {
-      state.standing_as_set(post.id)
-    } else {
-      :replaced
-    },
+    standing: standings.of_past_post(state, post, latest),
     mark: post.mark,
     seen: state.sightings.has(buyer.key(post.id)),
   }
@@ -147,7 +136,7 @@ proof fn holds_of_store(shown: Preview, past: [PastPost], state: State, buyer: T
   claim if makes_sense(was.conditions) { is_truthful(shown.promise(), state, buyer, was) }
 }
 
-fn view(state: State, buyer: Buyer, shown: Preview, latest: Map<Text, Text>) -> Suggestion {
+fn view(state: State, buyer: Buyer, shown: Preview, latest: LatestPosts) -> Suggestion {
   claim result.makes(shown.promise())
 
   Suggestion {
@@ -171,7 +160,7 @@ fn advice(state: State, buyer: Buyer, search: Search, now: Moment) -> Advice {
   }
 
   past = past_posts(state, buyer, search, now)
-  latest = latest_by_parcel(past)
+  latest = LatestPosts(past)
   var offers = List<Suggestion>()
   for shown in suggest.suggestions(search.conditions, past) {
     proof holds_of_store(shown, past, state, buyer.id(), search)
