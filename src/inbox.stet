@@ -9,9 +9,14 @@ import ./core/history { Mark }
 import ./paging { Filter, Listing, Paging, listing }
 import ./posts { PostView }
 import ./state { Channel, database, Sighting, State }
+import ./time_limits
 
 pub fn add_routes(edit router: http.Router<Text>) {
-  router.with(paging.narrowed_list, group => group.read("GET /inbox", list))
+  router.with(time_limits.long, group => {
+    group.read("GET /inbox", list_inbox)
+    group.read("GET /near-misses", list_near_misses)
+  })
+
   router.write("PUT /marks/:id", set_mark)
   router.write("DELETE /marks/:id", clear_mark)
 }
@@ -29,7 +34,7 @@ pub fn view(state: State, buyer: Buyer, id: Str, sighting: Sighting) -> SeenPost
 }
 
 // Lists what came by one channel, with the latest first.
-pub fn page(
+fn page(
   state: State,
   buyer: Buyer,
   channel: Channel,
@@ -43,7 +48,7 @@ pub fn page(
   }))
 }
 
-fn list(
+fn list_inbox(
   caller: SignedIn<Text>,
   request: Request,
   wanted: Paging,
@@ -51,6 +56,17 @@ fn list(
 ) -> Listing<SeenPost> {
   database.read(request, state => {
     page(state, access.reading_buyer(state, caller), :inbox, wanted, filter)
+  })
+}
+
+fn list_near_misses(
+  caller: SignedIn<Text>,
+  request: Request,
+  wanted: Paging,
+  filter: Filter,
+) -> Listing<SeenPost> {
+  database.read(request, state => {
+    page(state, access.reading_buyer(state, caller), :near_miss, wanted, filter)
   })
 }
 

@@ -33,14 +33,10 @@ fn add_routes(edit router: http.Router<Text>) {
   accounts.add_routes(edit router)
   posts.add_routes(edit router)
   inbox.add_routes(edit router)
+  searches.add_routes(edit router)
+  near_misses.add_routes(edit router)
+  suggestions.add_routes(edit router)
   router.health("/healthz", () => true)
-
-  // These go through every post in a region, and may deliver them all in one change.
-  router.with(http.Options { cpu: 10s, time_limit: 60s }, group => {
-    searches.add_routes(edit group)
-    near_misses.add_routes(edit group)
-    suggestions.add_routes(edit group)
-  })
 }
 
 fn sign_in(request: http.SignInRequest) -> auth.SignIn<Text> {

@@ -1,4 +1,4 @@
-// The routes for each week's near misses. They're drawn when the buyer asks, and not on a timer,
+// The route that draws each week's near misses. That's when the buyer asks, and not on a timer,
 // because a near miss counts as seen and will never go to the inbox.
 import json { Json }
 import time
@@ -8,14 +8,13 @@ import ./access { Buyer }
 import ./core/nearness { Unseen }
 import ./delivery
 import ./inbox { SeenPost }
-import ./paging { Filter, Listing, Paging }
 import ./standings { CurrentPost }
 import ./state { database, Search, State, week_of, weekly_near_misses }
 import ./stored { is_current }
+import ./time_limits
 
 pub fn add_routes(edit router: http.Router<Text>) {
-  router.write("POST /searches/:id/near-misses", draw)
-  router.read("GET /near-misses", list)
+  router.with(time_limits.long, group => group.write("POST /searches/:id/near-misses", draw))
 }
 
 data Week { week_of: time.Date, items: List<SeenPost> }
@@ -70,15 +69,4 @@ fn drawable(
 
   found.reverse()
   found
-}
-
-fn list(
-  caller: SignedIn<Text>,
-  request: Request,
-  wanted: Paging,
-  filter: Filter,
-) -> Listing<SeenPost> {
-  database.read(request, state => {
-    inbox.page(state, access.reading_buyer(state, caller), :near_miss, wanted, filter)
-  })
 }

@@ -14,9 +14,6 @@ pub Paging is http.Query
 pub data Filter { standing: Standing? }
 pub Filter is http.Query { null_is_none = false }
 
-// Filling one page of a narrowed list may take a look at every post.
-pub const narrowed_list = http.Options { cpu: 10s, time_limit: 60s }
-
 pub data Listing<T> { items: List<T>, next: Text? }
 pub Listing<T: Json> is Json { writes_null = true }
 

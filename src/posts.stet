@@ -11,10 +11,11 @@ import ./delivery
 import ./paging { Filter, Listing, Paging, listing }
 import ./standings
 import ./state { database, Note, Post, StandingChange, State }
+import ./time_limits
 
 pub fn add_routes(edit router: http.Router<Text>) {
   router.write("POST /posts", create)
-  router.with(paging.narrowed_list, group => group.read("GET /posts", list))
+  router.with(time_limits.long, group => group.read("GET /posts", list))
   router.read("GET /posts/:id", show)
   router.write("PUT /posts/:id/standing", set_standing)
 }

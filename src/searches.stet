@@ -10,13 +10,16 @@ import ./delivery
 import ./paging { Filter, Listing, Paging, listing }
 import ./posts { PostView }
 import ./state { database, Search, SearchName }
+import ./time_limits
 
 pub fn add_routes(edit router: http.Router<Text>) {
-  router.write("POST /searches", create)
-  router.read("GET /searches", list)
-  router.read("GET /searches/:id", show)
-  router.read("GET /searches/:id/matches", list_matches)
-  router.write("DELETE /searches/:id", delete)
+  router.with(time_limits.long, group => {
+    group.write("POST /searches", create)
+    group.read("GET /searches", list)
+    group.read("GET /searches/:id", show)
+    group.read("GET /searches/:id/matches", list_matches)
+    group.write("DELETE /searches/:id", delete)
+  })
 }
 
 pub data SearchView { id: Text, name: Text, region: Text, conditions: List<Condition> }

@@ -23,10 +23,13 @@ import ./stored {
   adds_just, has_seen, is_current, is_fair_change, is_gained, is_lost, only_fills_inboxes,
   owes_nothing, saved_mark, saved_search,
 }
+import ./time_limits
 
 pub fn add_routes(edit router: http.Router<Text>) {
-  router.read("GET /searches/:id/suggestions", list)
-  router.write("POST /searches/:id/suggestions/:suggestion/accept", accept)
+  router.with(time_limits.long, group => {
+    group.read("GET /searches/:id/suggestions", list)
+    group.write("POST /searches/:id/suggestions/:suggestion/accept", accept)
+  })
 }
 
 // Whether `past` has each of a region's posts once, however old, and no others.
