@@ -9,9 +9,11 @@ import ./core/nearness { Unseen }
 import ./delivery
 import ./inbox { SeenPost }
 import ./standings { CurrentPost }
-import ./state { database, Search, State, week_of, weekly_near_misses }
+import ./state { database, Search, State, week_of }
 import ./stored { is_current }
 import ./time_limits
+
+const weekly_near_misses = 3  // for one search
 
 pub fn add_routes(edit router: http.Router<Text>) {
   router.with(time_limits.long, group => group.write("POST /searches/:id/near-misses", draw))
