@@ -4,9 +4,9 @@
 import error
 import server/private_rows { Private }
 import ./access { Buyer }
+import ./buyer_history { past_posts }
 import ./core/history { Mark }
 import ./state { Search, State }
-import ./suggestions
 
 type Lookup = found(Search) | refused(error.Error)
 
@@ -45,8 +45,8 @@ pub fn others_marks_are_hidden(
   claim result
 
   if key.0 == buyer.id() { return proof_only(true) }
-  before = suggestions.past_posts(state, buyer, search, now)
+  before = past_posts(state, buyer, search, now)
   if row is some(mark) { state.marks.put(key, mark) } else { state.marks.remove(key) }
-  after = suggestions.past_posts(state, buyer, search, now)
+  after = past_posts(state, buyer, search, now)
   proof_only(identical(before, after))
 }
