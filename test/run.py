@@ -1,5 +1,6 @@
 #!/usr/bin/env python3
-"""Runs the built server through its heaviest requests and a kill.
+"""Runs the built server through its heaviest requests and a kill. It also checks two retries: of a
+write made just after losing a role, and of an acceptance whose reply may be too large to keep.
 
 The program's path is in PROGRAM, and a free port in PORT. POSTS sets how many posts there are.
 """
@@ -53,10 +54,9 @@ def call_at_once(token, calls, status):
         list(pool.map(lambda i: send_all(token, calls[i::CLIENTS], status), range(CLIENTS)))
 
 
-def hire(admin, name):
+def hire(admin, name, scout=False, buyer=False):
     joined = call(None, "POST", "/join", {"name": name, "password": PASSWORD})
-    is_scout = name in ["sam", "sue"]
-    call(admin, "PUT", f"/people/{name}/roles", {"scout": is_scout, "buyer": not is_scout})
+    call(admin, "PUT", f"/people/{name}/roles", {"scout": scout, "buyer": buyer})
     return joined["token"]
 
 
@@ -173,7 +173,8 @@ random.seed(1)
 server = start()
 try:
     admin = call(None, "POST", "/login", {"name": "admin", "password": PASSWORD})["token"]
-    sam, sue, ann, bo, cy = (hire(admin, name) for name in ["sam", "sue", "ann", "bo", "cy"])
+    sam, sue = (hire(admin, name, scout=True) for name in ["sam", "sue"])
+    ann, bo, cy = (hire(admin, name, buyer=True) for name in ["ann", "bo", "cy"])
     retry_just_after_losing_a_role(admin)
     call_at_once(sam, [("POST", "/posts", random_post(i)) for i in range(1, POSTS)], 201)
     call(sam, "POST", "/posts", dict(random_post(0), acres=55.55), 201)
