@@ -12,7 +12,7 @@ import ./ranking { Judge, Rank }
 import ./rounding
 import ./sieve { in_both, Sieve }
 
-const max_suggestions = 5
+internal const max_suggestions = 5
 
 // Changes are chosen and ordered by their exact figures, and only then rounded.
 pub fn suggestions(conditions: [Condition], past: [PastPost]) -> List<Preview> {
@@ -33,7 +33,7 @@ pub fn suggestions(conditions: [Condition], past: [PastPost]) -> List<Preview> {
 
 // Returns the conditions after each of the best changes, with exact figures. The best comes first,
 // and each is on a different subject or pair of subjects.
-fn best_changes(conditions: [Condition], past: [PastPost]) -> List<List<Condition>> {
+internal fn best_changes(conditions: [Condition], past: [PastPost]) -> List<List<Condition>> {
   var finder = Finder(conditions, past)
   singles = subjects.map(subject => finder.best_single(subject))
   var trials = singles.filter_map(single => single)
