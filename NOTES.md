@@ -18,10 +18,11 @@ There are no open questions about the spec.
 13. However many posts I've marked, I'm offered a change to two conditions only if, by exact figures, it outranks the best change to each alone.
 
 ## Other rules
+README.md has the rest, and says what *wanted*, *unwanted*, *too quiet* and *too noisy* mean.
 
 ### Posts
 - A parcel may be posted again, as to correct it or when its price drops, and that's a new post to deliver.
-- A new post is `current`. Setting the standing that a post has changes nothing. A replaced post stays replaced, and keeps its `set_by` and `set_at`.
+- A new post is `current`, and any scout may change that, whoever posted it. Setting the standing that a post has changes nothing. A replaced post stays replaced, and keeps its `set_by` and `set_at`.
 - A request to set a standing is refused for its caller (403), then its value (400), then an unknown post (404), and then a replaced one (409).
 - A post that goes back to `current` lands at the top of each inbox that it's delivered to. The scout's reply doesn't show whether anyone got it.
 
@@ -33,19 +34,17 @@ There are no open questions about the spec.
 - What a buyer was shown stays in their lists and can be marked, whatever its standing, and even if it no longer matches.
 
 ### Near misses
-- A near miss is an unseen post that fails one or two conditions, none essential, and is within 50% of each limit that it misses.
 - Posts of the last seven days come first, then the nearest, then the newest. The wrong zoning or a missing utility counts as 25% off, and each other gap is rounded up to a hundredth of a percent.
-- A week starts on Monday, in UTC. Near misses are drawn when the buyer asks, and a week's unused ones don't carry over. One keeps its place for the week, even once it's sold, withdrawn or replaced.
+- A week starts on Monday, in UTC. Near misses are drawn only when the buyer asks, and a week's unused ones don't carry over. One keeps its place for the week, even once it's sold, withdrawn or replaced.
 - A near miss counts as seen, so a change that admits one lists it as gained, but doesn't put it in the inbox. A post isn't seen if it was only listed in a suggestion, or was passed over for not being current.
 
 ### Suggestions
-- A search is too quiet if it matches under four posts of the last four weeks, or misses a post that it wants. It's too noisy if over a quarter of its marked matches are unwanted.
 - A change's *margin* is the wanted posts that it admits, less the unwanted ones that it admits. If the search is too noisy, each unwanted post that it removes adds one. A suggestion needs a margin above zero, and some past post has to match afterward.
 - Suggestions are ranked by margin, then by losing fewer other posts, changing fewer conditions and gaining fewer other posts. Unless a search is too noisy, losing an unwanted post ranks as losing any other does.
 - A search that's only too quiet gets no suggestion until a post that's near it is marked useful. If no post is near it, it gets no near misses either, and just stays `too_quiet`.
 - A useful post can be wanted however the buyer first saw it. A useful mark on any post of a parcel protects all of that parcel's posts, wanted or not. It doesn't protect a post of the same land under a padded number, which counts as another parcel.
 - A not-useful mark makes no difference to a search's suggestions if its post doesn't match, and no allowed change could admit it. That's a post which fails an essential condition or more than two others, or misses a limit by more than half.
-- Standing makes no difference to health, to the protection of useful parcels or to which suggestions are offered. So a useful post still pulls a limit up after a cheaper post has replaced it, until its mark is cleared.
+- Standing makes no difference to health, to which posts are wanted, to the protection of useful parcels or to which suggestions are offered. So a useful post still pulls a limit up after a cheaper post has replaced it, until its mark is cleared.
 - A suggestion may move a limit, add a condition, change the zonings or drop a utility. It may tighten an essential condition, which stays essential at its new value. Its exact figures move a limit just far enough to admit or shut out a marked post, and may loosen it by exactly half of its present value.
 - A zoning is added only for a wanted post, and the best change to the zonings is the best of those. So a residential search whose matches are all unwanted isn't told to switch to industrial, just so that something still matches.
 - An added maximum rounds down, and an added minimum up. Zero is a round figure. The lists are those of the figures that are shown, and accepting saves those figures.
