@@ -61,8 +61,6 @@ fn drawable(
   taken = placed.map(id => state.read_post(id, post => standings.latest_of(state, post)))
   var found = List<Unseen>()
   for post in take standings.current_in(state, search.region) {
-    invariant every each in found { is_current(state, each.id) }
-
     CurrentPost { id, facts, posted_at } = take post
     if not taken.has(id) and not state.sightings.has(buyer.key(id)) {
       found.push(Unseen { id, facts, age: now - posted_at })

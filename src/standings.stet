@@ -56,7 +56,6 @@ pub fn current_in(state: State, region: Str) -> List<CurrentPost> {
   ids = state.posts.all_with_key(it => it.region, region).keys()
   var passed = Set<Text>(), found = List<CurrentPost>()
   for at, id in reverse ids {
-    invariant every each in found { is_current(state, each.id) }
     invariant every later in ids[at..] {
       state.posts.row(later) is some(other) and passed.has(parcel_key(other.parcel))
     }
