@@ -192,4 +192,4 @@ Nobody else can see a buyer's searches, inbox or marks, but that's mostly only t
 
 `stet prove` checks the proofs, and `stet test --scripts` runs the tests. src/scenes/model.tests plays random histories against a plain model. Two scouts post parcels and set their standings. Two buyers save and delete searches, set and clear marks, and accept or put off suggestions, with pauses from a day to over a year. It compares their inboxes, searches, near misses, health and acceptances, checks each suggestion's lists, that any odd figure in it has a reason, and each narrowed list, and retries each of the buyers' writes.
 
-slow/largest.sh runs the built server with a full region of 50,000 posts, all marked and then all sold, and with another whose posts are all of one parcel. On four cores, its largest set of suggestions took about 0.5 s and was 63 MB, its slowest acceptance took about 0.4 s, and a narrowed list that passed over a whole region took under 0.2 s. A slower machine may take several seconds.
+slow/largest.sh runs the built server with a full region of 50,000 posts, all marked and then all sold, and with another whose posts are all of one parcel. On four cores, its largest set of suggestions took up to 0.7 s and was 63 MB, its slowest acceptance took under 0.5 s, and a narrowed list that passed over a whole region took under 0.2 s. A slower machine may take several seconds.
